@@ -1,0 +1,83 @@
+// The city has four quarters, each of those has four, and so on down to single houses. Each of
+// these districts is both a square on the map and one unbroken stretch of the street.
+import ./city { Address }
+import ./hilbert { Order, Plot, max_order }
+
+// Quarters are lettered in the order that the street visits them.
+pub table Quarter | letter: Str {
+  a               | "A"
+  b               | "B"
+  c               | "C"
+  d               | "D"
+}
+
+pub data Square { x: Int, y: Int, width: Int }
+
+pub fn Square.has(self, plot: Plot) -> Bool {
+  @x <= plot.x < @x + @width and @y <= plot.y < @y + @width
+}
+
+// A district of level n is 2^n houses wide. Its index counts those of its level along the street.
+pub data District { level: Order, index: Int } where 0 <= index < hilbert.length(max_order - level)
+
+pub const whole_city = District { level: max_order, index: 0 }
+
+pub fn around(address: Address, level: Order) -> District {
+  District { level, index: address / hilbert.length(level) }
+}
+
+pub fn District.first(self) -> Address { @index * hilbert.length(@level) }
+pub fn District.last(self) -> Address { (@index + 1) * hilbert.length(@level) - 1 }
+pub fn District.has(self, address: Address) -> Bool { @first() <= address <= @last() }
+
+// Which quarter of the next larger district this is.
+pub fn District.quarter(self) -> Quarter { Quarter.all[@index % 4] }
+
+pub fn District.part(self, quarter: Quarter) -> District {
+  require @level > 0
+
+  District { level: @level - 1, index: 4 * @index + Int(quarter) }
+}
+
+// The districts of one level lie along a coarser Hilbert curve, just as houses do on the street.
+pub fn District.square(self) -> Square {
+  width = hilbert.width(@level)
+  place = hilbert.plot_at(max_order - @level, @index)
+  Square { x: place.x * width, y: place.y * width, width }
+}
+
+// The smallest district that has both this one and the address in it.
+pub fn District.widened_to(self, address: Address) -> District {
+  for level in @level..max_order {
+    wider = around(@first(), level)
+    if wider.has(address) { return wider }
+  }
+
+  whole_city
+}
+
+// The quarters to go into, one inside another, to get from this district to one of its houses.
+pub fn District.postcode(self, address: Address) -> List<Quarter> {
+  List.filled_by(@level, depth => around(address, @level - 1 - depth).quarter())
+}
+
+pub table Corner | words: Str {
+  north_west     | "north-west"
+  north_east     | "north-east"
+  south_east     | "south-east"
+  south_west     | "south-west"
+}
+
+pub fn District.corner_of(self, quarter: Quarter) -> Corner {
+  (whole, part) = (@square(), @part(quarter).square())
+  match (part.y == whole.y, part.x == whole.x) {
+    (true, true) => :north_west
+    (true, false) => :north_east
+    (false, false) => :south_east
+    (false, true) => :south_west
+  }
+}
+
+pub fn District.turns_clockwise(self) -> Bool {
+  Int(@corner_of(:b)) == (Int(@corner_of(:a)) + 1) % 4
+}
