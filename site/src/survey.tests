@@ -1,0 +1,24 @@
+import ./camera { showing }
+import ./districts { whole_city }
+
+const frame = Frame { width: 1600.0, height: 800.0 }
+
+test "a district that's shown whole is drawn crisply, in quarters" {
+  level = each(2..17)
+  shown = showing(District { level, index: 0 }.square())
+  expect district_detail(shown) == Detail { level: level - 1, blend: 0.0 }
+}
+
+expect patch(showing(whole_city.square()), frame, 12).cells().size == 256
+
+test "a cell knows what's on each side of it" {
+  cell = Patch { level: 0, left: 2, top: 0, right: 4, bottom: 2 }.cells()[1]
+  expect (cell.column, cell.row, cell.district.index) == (1.0, 0.0, 15)
+  expect cell.edges.map(edge => "{edge.side.name} {edge.ahead}")
+    == ["east 1", "south -3", "west -1"]
+}
+
+test "there's never much to draw, however high the camera is" {
+  above = Camera { x: 30_000.5, y: 30_000.5, span: 3.5 * 1.21.powi(each(0..53)) }
+  expect 0 < patch(above, frame, street_detail(above).level).cells().size < 2000
+}
