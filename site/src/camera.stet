@@ -5,7 +5,7 @@ import ./hilbert { Plot }
 
 // A square that's shown whole has this much room, so that its edges can be seen.
 const margin = 1.1
-const closest_span = 3.5
+pub const closest_span = 3.5
 
 pub data Point { x: F64, y: F64 }
 pub data Frame { width: F64, height: F64 }

@@ -1,0 +1,67 @@
+// The map, with its gestures and keys. Its children are drawn over the city, in pixels.
+import extra/gestures
+import extra/zoomable/buttons
+
+import ./camera { Point, closest_span, showing }
+import ./scenery { Scenery }
+import ./viewport
+
+pub view CityMap(children: view(), on.tap: Point) {
+  var pointers = gestures.Pointers.new()
+
+  // A tap during a flight is probably half of a double click, and can't have been aimed.
+  fn tap(pixel: Point) {
+    if not viewport.is_flying { on.tap(pixel) }
+  }
+
+  fn press_key(event: KeyEvent) {
+    if event.key is "Enter" | " " {
+      if not event.repeat { tap(viewport.frame.middle()) }
+    } else {
+      motion = gestures.key(event, viewport.frame.width, viewport.frame.height) else return
+      viewport.nudge(motion)
+    }
+
+    event.prevent_default()
+  }
+
+  <div class="map">
+    <svg
+      tabindex="0"
+      role="application"
+      aria-label="Map. The arrow keys move, plus and minus zoom, and Enter taps the middle."
+      on.pointerdown={if event.button == 0 { @pointers.press(event) }}
+      on.pointermove={if @pointers.move(event) is some(motion) { viewport.follow(motion) }}
+      on.pointerup={if @pointers.lift(event) { tap(Point { x: event.x, y: event.y }) }}
+      on.pointercancel={@pointers.cancel(event)}
+      on.wheel.prevent={viewport.follow(gestures.wheel(event, always_zooms: true))}
+      on.keydown={press_key(event)}
+    >
+      <Scenery/>
+      <Outskirts/>
+      children()
+      <path
+        class="crosshair"
+        d="M{viewport.frame.middle().x} {viewport.frame.middle().y}m-14 0h28m-14-14v28"
+      />
+    </svg>
+    <buttons.Buttons
+      can_zoom_in={viewport.eye.span > closest_span}
+      can_zoom_out={viewport.eye != showing(viewport.bounds)}
+      on.zoom={viewport.zoom(value)}
+    />
+  </div>
+}
+
+// Fades whatever is outside the camera's bounds.
+view Outskirts() {
+  (width, height) = (viewport.frame.width, viewport.frame.height)
+  corner = viewport.corner_of(viewport.bounds)
+  size = F64(viewport.bounds.width) * viewport.scale
+  (left, right) = (max(corner.x, -9.0), min(corner.x + size, width + 9.0))
+  (top, bottom) = (max(corner.y, -9.0), min(corner.y + size, height + 9.0))
+  inside = "M{left} {top}H{right}V{bottom}H{left}z"
+
+  <path class="outskirts" d="M-9-9H{width + 9.0}V{height + 9.0}H-9z{inside}"/>
+  <path class="limits" d={inside}/>
+}

@@ -1,0 +1,79 @@
+// Where the camera is now, and the ways to move it.
+import page
+import extra/gestures { Motion }
+
+import ./camera { Camera, Frame, Point, showing }
+import ./city { Address }
+import ./districts { District, Square, whole_city }
+import ./flight { Flight }
+import ./survey
+
+pub var frame = Frame { width: 800.0, height: 800.0 }
+pub var eye = showing(whole_city.square())
+
+// The part of the city that the camera has to stay over.
+pub var bounds = whole_city.square()
+
+pub live scale = @eye.scale(@frame)
+pub live is_flying = fly_to.running
+
+// The level of the districts that have signs, and that a tap goes into.
+pub live sign_level = survey.district_detail(@eye).nearest()
+
+// Whether it's close enough to read the door numbers, and to knock.
+pub live is_at_doors = @eye.span < 5.5 or (@eye.span < 10.0 and @scale >= 70.0)
+
+task measure {
+  await page.watch_rect(".map", found => {
+    if found is some(box) and box.width > 0.0 and box.height > 0.0 {
+      @frame = Frame { width: box.width, height: box.height }
+    }
+  })
+}
+
+pub fn pixel_of(place: Point) -> Point { @eye.pixel_of(place, @frame) }
+
+pub fn corner_of(square: Square) -> Point { pixel_of(Point { x: F64(square.x), y: F64(square.y) }) }
+
+pub fn middle_of(district: District) -> Point { pixel_of(showing(district.square()).middle()) }
+
+pub fn house_under(pixel: Point) -> Address? { city.house_at(@eye.place_at(pixel, @frame).plot()) }
+
+pub action fly_to(square: Square) {
+  restart if running
+
+  flight = Flight(@eye, showing(square))
+  if not Window.matches_media("(prefers-reduced-motion: reduce)") {
+    start = await Window.next_frame()
+    while @eye != showing(square) {
+      now = await Window.next_frame()
+      @eye = flight.at((now - start) / flight.milliseconds())
+    }
+  }
+
+  @eye = showing(square)
+}
+
+// Goes into the signed district that this house is in.
+pub fn dive_toward(house: Address) {
+  fly_to(districts.around(house, max(@sign_level, 2)).square())
+}
+
+pub fn follow(motion: Motion) {
+  fly_to.stop()
+  from = Point { x: motion.x - motion.dx, y: motion.y - motion.dy }
+  @eye = @eye.dragged(from, Point { x: motion.x, y: motion.y }, motion.scale, @frame, @bounds)
+}
+
+// A factor of 0 goes all the way out.
+pub fn zoom(factor: F64) {
+  if factor == 0.0 { return fly_to(@bounds) }
+  follow(Motion { x: @frame.middle().x, y: @frame.middle().y, scale: factor })
+}
+
+// An arrow key moves by less than one bend of the street, so that it can't skip over a house.
+pub fn nudge(motion: Motion) {
+  if motion.scale != 1.0 { return zoom(motion.scale) }
+  step = min(@frame.width, @frame.height) / 24.0
+  follow(Motion { ..motion, dx: motion.dx.sign() * step, dy: motion.dy.sign() * step })
+}
