@@ -1,6 +1,6 @@
-import test_tabs { css }
+import test_tabs { BrowserTab, css, wait }
 
-import ./helpers { open_game, pieces, tap_cell }
+import ./helpers { open_game, pieces, tap_cell, the_map }
 
 with test_tabs
 
@@ -12,4 +12,67 @@ test "twelve taps go from the whole city down to its houses" {
 
   tab.click("Show all")
   expect pieces(tab, ".street") == 256 and tab.is_disabled("Zoom out")
+}
+
+fn first_sign_place(tab: BrowserTab) -> Text? {
+  tab.attribute(css("g:has(> .sign)", text: "A0to 1,073,741,823"), "transform")
+}
+
+test "each quarter's sign has its letter and its numbers" {
+  tab = open_game()
+  expect tab.texts(css(".sign .letter")) == ["A", "D", "B", "C"]
+  expect tab.texts(css(".sign .first")) == ["0", "3,221,225,472", "1,073,741,824", "2,147,483,648"]
+  expect tab.texts(css(".sign .last"))
+    == ["to 1,073,741,823", "to 4,294,967,295", "to 2,147,483,647", "to 3,221,225,471"]
+  expect first_sign_place(tab) == "translate(240.0 240.0)"
+}
+
+test "from close by, each door has its number" {
+  tab = open_game()
+  for _ in 0..14 { tap_cell(tab, 0, 0, 2) }
+  expect tab.texts(css(".door-number"))[..12].join(" ") == "0 1 14 15 16 19 3 2 13 12 17 18"
+  expect tab.count(css(".sign")) == 0
+}
+
+test "a drag pans the map, and isn't a tap" {
+  tab = open_game()
+  tab.point_at(the_map(), 100.0, 100.0)
+  tab.pointer_down()
+  tab.point_at(the_map(), 160.0, 130.0)
+  tab.pointer_up()
+  tab.point_at(the_map(), 300.0, 300.0)
+  expect first_sign_place(tab) == "translate(300.0 270.0)"
+}
+
+test "a touch that's canceled does nothing, and a pinch then zooms" {
+  tab = open_game()
+  tab.finger_down(the_map(), 100.0, 100.0)
+  tab.cancel_touch()
+  expect first_sign_place(tab) == "translate(240.0 240.0)"
+
+  tab.finger_down(the_map(), 40.0, 40.0)
+  tab.finger_down(the_map(), 140.0, 140.0, finger: 2)
+  tab.finger_move(the_map(), 240.0, 240.0, finger: 2)
+  expect tab.texts(css(".sign .last"))[0] == "to 268,435,455"
+}
+
+test "the keys pan, go into a district and come back out" {
+  tab = open_game()
+  tab.press_in(the_map(), "left")
+  tab.press("up")
+  expect first_sign_place(tab) == "translate(276.7 276.7)"
+  tab.press("enter")
+  expect tab.texts(css(".sign .last"))[0] == "to 268,435,455"
+  tab.press("0")
+  expect first_sign_place(tab) == "translate(240.0 240.0)"
+}
+
+test "a double click flies into just one district" {
+  tab = open_game()
+  tab.set_reduced_motion(false)
+  tap_cell(tab, 0, 0, 2)
+  wait(400ms)
+  tap_cell(tab, 0, 0, 2)
+  wait(1s)
+  expect tab.texts(css(".sign .last"))[0] == "to 268,435,455"
 }

@@ -1,0 +1,60 @@
+// The writing on the map: a sign for each district or, from close by, a number for each door.
+import ./districts { District }
+import ./survey
+import ./viewport
+import ./city
+import ./camera
+
+pub view Signs() {
+  live level = if viewport.is_at_doors { 0 } else { viewport.sign_level }
+  live patch = survey.patch(viewport.eye, viewport.frame, @level)
+  live signed = @patch.cells()
+    .map(cell => cell.district)
+    .filter(district => viewport.bounds.has(city.plot_of(district.first())))
+
+  for district in @signed key "{district.level} {district.index}" {
+    <Pinned district={district}>
+      if district.level == 0 {
+        <DoorNumber house={district.index}/>
+      } else {
+        <Sign district={district}/>
+      }
+    </Pinned>
+  }
+}
+
+// Draws its children around the middle of a district, wherever the camera has that.
+pub view Pinned(district: District, children: view()) {
+  live place = camera.showing(district.square()).middle()
+  live pixel = viewport.pixel_of(@place)
+
+  <g transform="translate({@pixel.x.to_fixed(1)} {@pixel.y.to_fixed(1)})">children()</g>
+}
+
+// SVG can't size a box to its text, so this guesses the width of some digits, in ems.
+fn ems(digits: Str) -> F64 { F64(digits.size) * 0.53 + 1.0 }
+
+view Sign(district: District) {
+  quarter = district.quarter()
+  last = "to {district.last().with_commas()}"
+  width = 15.0 * ems(last)
+  size = (min(viewport.frame.width, viewport.frame.height) / 600.0).clamp(0.75, 1.1)
+
+  <g class="sign quarter-{quarter.name}" transform="scale({size})">
+    <rect x={-width / 2.0} y="-20" width={width} height="60" rx="7"/>
+    <circle cy="-22" r="18"/>
+    <text class="letter" y="-15">{quarter.letter}</text>
+    <text class="first" y="13">{district.first().with_commas()}</text>
+    <text class="last" y="31">{last}</text>
+  </g>
+}
+
+pub view DoorNumber(house: Int) {
+  digits = house.with_commas()
+  size = min(viewport.scale * 0.9 / ems(digits), 17.0)
+
+  <g class="door-number" transform="translate(0 {viewport.scale * 0.21}) scale({size / 15.0})">
+    <rect x={-7.5 * ems(digits)} width={15.0 * ems(digits)} height="20" rx="4"/>
+    <text y="15">{digits}</text>
+  </g>
+}
