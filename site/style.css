@@ -30,6 +30,10 @@
   z-index: 1;
 }
 
+.desk > * { flex: none; }
+
+@keyframes arrive { from { opacity: 0; translate: 0 0.5rem; } }
+
 /* A quarter has the same color on the map, on its sign and in a postcode. */
 .quarter-a { --tint: #f6cdbb; --shade: #b9472b; }
 .quarter-b { --tint: #f5e2a4; --shade: #8f6800; }

@@ -1,12 +1,12 @@
 import ./map { CityMap }
-import ./signs { Signs }
-import ./viewport
+import ./stroll
 
 view Page() {
   <main class="game light">
-    <aside class="desk"><h1>"The Longest Street"</h1></aside>
-    <CityMap on.tap={if viewport.house_under(value) is some(house) { viewport.dive_toward(house) }}>
-      <Signs/>
-    </CityMap>
+    <aside class="desk">
+      <h1>"The Longest Street"</h1>
+      <stroll.Panel/>
+    </aside>
+    <CityMap on.tap={stroll.tap(value)}><stroll.Marks/></CityMap>
   </main>
 }

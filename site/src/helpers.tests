@@ -30,3 +30,8 @@ pub fn tap_cell(tab: BrowserTab, column: Int, row: Int, across: Int) {
 pub fn pieces(tab: BrowserTab, selector: Str) -> Int {
   (tab.attribute(css(selector), "d") else "").bytes.count(letter => letter == 'M')
 }
+
+// The text of what matches, with plain spaces.
+pub fn words(tab: BrowserTab, selector: Str) -> Text {
+  tab.texts(css(selector)).join(" ").replace("\u{a0}", " ")
+}

@@ -4,7 +4,7 @@ import extra/gestures { Motion }
 
 import ./camera { Camera, Frame, Point, showing }
 import ./city { Address }
-import ./districts { District, Square, whole_city }
+import ./districts { Square, whole_city }
 import ./flight { Flight }
 import ./survey
 
@@ -20,6 +20,12 @@ pub live is_flying = fly_to.running
 // The level of the districts that have signs, and that a tap goes into.
 pub live sign_level = survey.district_detail(@eye).nearest()
 
+// The district in the middle of the screen, whose quarters are the ones with signs.
+pub live district = districts.around(
+  city.house_at(@eye.middle().plot()) else panic("the camera stays over the city"),
+  @sign_level + 1,
+)
+
 // Whether it's close enough to read the door numbers, and to knock.
 pub live is_at_doors = @eye.span < 5.5 or (@eye.span < 10.0 and @scale >= 70.0)
 
@@ -34,8 +40,6 @@ task measure {
 pub fn pixel_of(place: Point) -> Point { @eye.pixel_of(place, @frame) }
 
 pub fn corner_of(square: Square) -> Point { pixel_of(Point { x: F64(square.x), y: F64(square.y) }) }
-
-pub fn middle_of(district: District) -> Point { pixel_of(showing(district.square()).middle()) }
 
 pub fn house_under(pixel: Point) -> Address? { city.house_at(@eye.place_at(pixel, @frame).plot()) }
 

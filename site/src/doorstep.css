@@ -1,0 +1,18 @@
+.doorstep {
+  display: grid;
+  gap: 0.5rem;
+  padding: 0.75rem 1rem;
+  border-radius: 0.75rem;
+  background: var(--desk);
+  animation: arrive 0.3s;
+}
+
+header { display: flex; flex-wrap: wrap; align-items: center; gap: 0 0.5rem; }
+p { margin: 0; }
+.remark, .gossip { font-family: var(--font-heading); font-size: 1.05rem; line-height: 1.35; }
+.remark { font-weight: 700; }
+.gap { font-size: 0.85rem; }
+.gap b { color: var(--post-red); }
+
+.door-mark circle { fill: none; stroke: var(--post-red); stroke-width: 4; vector-effect: non-scaling-stroke; }
+.door-mark path { fill: var(--post-red); }

@@ -1,0 +1,3 @@
+.lookup { display: grid; grid-template-columns: 1fr auto; align-items: end; gap: 0.5rem; }
+.lookup p { grid-column: 1 / -1; }
+.row { --gap: 0.4rem; }

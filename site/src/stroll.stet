@@ -1,0 +1,74 @@
+// Between rounds, the whole city is open to wander in.
+import ./camera { Point }
+import ./city { Address }
+import ./districts
+import ./doorstep { DoorMark, Doorstep }
+import ./fold_guide { FoldGuide }
+import ./residents
+import ./signs { Signs }
+import ./viewport
+
+table Sight    | title: Str               | house: Address {
+  widest_fence | "The farthest neighbors" | 357_913_941
+  halfway      | "Halfway house"          | 2_147_483_648
+  corner       | "The quiet corner"       | 1_431_655_765
+  last         | "The end of the street"  | 4_294_967_295
+}
+
+var visited: Address? = none
+
+pub fn tap(pixel: Point) {
+  house = viewport.house_under(pixel) else return
+  if viewport.is_at_doors { @visited = house } else { viewport.dive_toward(house) }
+}
+
+// The block is centered on the house, so that all of its neighbors show.
+fn visit(house: Address) {
+  @visited = house
+  plot = city.plot_of(house)
+  viewport.fly_to(districts.Square { x: plot.x - 2, y: plot.y - 2, width: 5 })
+}
+
+pub view Marks() {
+  if @visited is some(house) { <DoorMark house={house}/> }
+  <Signs/>
+}
+
+pub view Panel() {
+  <Lookup/>
+  <div aria-live="polite">
+    if @visited is some(house) {
+      <Doorstep house={house}/>
+    } else {
+      <p class="muted">"Or keep tapping the map until you reach a door, and knock."</p>
+    }
+  </div>
+  <div class="row">
+    for sight in Sight.all {
+      <button class="small" on.click={visit(sight.house)}>{sight.title}</button>
+    }
+  </div>
+  <FoldGuide district={viewport.district} title="In this district"/>
+}
+
+view Lookup() {
+  var typed = ""
+  var is_refused = false
+
+  fn look_up() {
+    address = residents.read_address(@typed)
+    @is_refused = address is none
+    if address is some(house) { visit(house) }
+  }
+
+  <form class="lookup" on.submit={look_up()}>
+    <label>
+      "Visit any house"
+      <input inputmode="numeric" placeholder="Your birthday, say: 19870423" value={edit @typed}/>
+    </label>
+    <button class="primary">"Go"</button>
+    if @is_refused {
+      <p class="danger" role="alert">"Houses have whole numbers from 0 to 4,294,967,295."</p>
+    }
+  </form>
+}

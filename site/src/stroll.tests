@@ -1,0 +1,50 @@
+import test_tabs { BrowserTab, css, role }
+
+import ./helpers { open_game, tap_cell, words }
+
+with test_tabs
+
+fn open_stroll() -> BrowserTab { open_game() }
+
+fn go_to(tab: BrowserTab, number: Str) {
+  tab.type("Visit any house", number)
+  tab.click("Go")
+}
+
+test "the neighbor that a resident names is the one who answers next door" {
+  tab = open_stroll()
+  tab.click("The farthest neighbors")
+  gossip = words(tab, ".gossip")
+  expect words(tab, ".gap") == "By the street, they're 3,579,139,413 doors apart."
+  expect tab.attribute(css(".door-mark path"), "transform") == "matrix(1 0 0 1 0 0)"
+
+  tap_cell(tab, 3, 2, 5)
+  expect words(tab, ".doorstep .muted") == "No. 3,937,053,354"
+  expect gossip.contains("to the east, is {words(tab, ".doorstep strong")} at No. 3,937,053,354.")
+}
+
+test "the house in the corner has no neighbor to tell of" {
+  tab = open_stroll()
+  tab.click("The quiet corner")
+  expect words(tab, ".gossip") == "“Nobody lives over my back fence. The city ends there.”"
+}
+
+test "a number that isn't on the street is refused, until a good one is typed" {
+  tab = open_stroll()
+  go_to(tab, "4294967296")
+  expect tab.is_visible(role(:alert)) and tab.count(css(".doorstep")) == 0
+  go_to(tab, "5")
+  expect not tab.is_visible(role(:alert))
+  expect words(tab, ".gossip").contains("to the south")
+    and words(tab, ".gossip").contains("No. 58.")
+}
+
+test "the fold guide follows the district on the screen" {
+  tab = open_stroll()
+  expect words(tab, ".fold span")
+    == "The street comes in at the north-west, and goes round counterclockwise."
+  tap_cell(tab, 1, 0, 2)
+  expect words(tab, ".fold span")
+    == "The street comes in at the south-east, and goes round clockwise."
+  expect tab.attribute(css(".fold polyline"), "points") == "75,75 25,75 25,25 75,25"
+}
