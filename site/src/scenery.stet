@@ -73,6 +73,8 @@ view Street(level: Order, detail: survey.Detail) {
     }
     if level == 0 {
       <Houses cells={@cells} opacity={detail.opacity_of(level)}/>
+    } else {
+      <Specks cells={@cells} opacity={detail.opacity_of(level)}/>
     }
   </g>
 }
