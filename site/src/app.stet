@@ -1,12 +1,35 @@
+import ./camera { Point }
+import ./game
 import ./map { CityMap }
+import ./round_parts { Heading }
+import ./search_screen
 import ./stroll
 
+fn tap(pixel: Point) {
+  match game.play {
+    :off_duty => stroll.tap(pixel)
+    :searching(search) => search_screen.tap(search, pixel)
+  }
+}
+
 view Page() {
-  <main class="game light">
-    <aside class="desk">
-      <h1>"The Longest Street"</h1>
-      <stroll.Panel/>
-    </aside>
-    <CityMap on.tap={stroll.tap(value)}><stroll.Marks/></CityMap>
+  <main class="game" class.light={not game.is_night} class.dark={game.is_night}>
+    <div class="desk">
+      if game.play is not :off_duty { <Heading/> }
+      match game.play {
+        :off_duty => {
+          <h1>"The Longest Street"</h1>
+          <button on.click={game.start(:first_morning)}>"First morning"</button>
+          <stroll.Panel/>
+        }
+        :searching(search) => <search_screen.Panel search={search}/>
+      }
+    </div>
+    <CityMap on.tap={tap(value)}>
+      match game.play {
+        :off_duty => <stroll.Marks/>
+        :searching(search) => <search_screen.Marks search={search}/>
+      }
+    </CityMap>
   </main>
 }

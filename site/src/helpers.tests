@@ -35,3 +35,33 @@ pub fn pieces(tab: BrowserTab, selector: Str) -> Int {
 pub fn words(tab: BrowserTab, selector: Str) -> Text {
   tab.texts(css(selector)).join(" ").replace("\u{a0}", " ")
 }
+
+pub fn number_in(text: Str) -> Int {
+  text.bytes.filter(byte => byte.is_digit()).utf8_lossy().to_int() else panic("no number in {text}")
+}
+
+// Taps the map where something is drawn.
+pub fn tap_on(tab: BrowserTab, target: Str) {
+  (map, box) = (tab.bounding_box(the_map()), tab.bounding_box(target))
+  tap_at(tab, box.x + box.width / 2.0 - map.x, box.y + box.height / 2.0 - map.y)
+}
+
+pub fn tap_door(tab: BrowserTab, house: Int) {
+  tap_on(tab, css(".door-number", text: house.with_commas()))
+}
+
+// Follows the signs to a house, as a player would, and knocks.
+pub fn find(tab: BrowserTab, house: Int) {
+  while tab.count(css(".sign")) > 0 {
+    lasts = tab.texts(css(".sign .last")).filter(last => number_in(last) >= house)
+    tap_on(
+      tab,
+      css(
+        ".sign .last",
+        text: lasts.min_by(last => number_in(last)) else panic("no sign has {house}"),
+      ),
+    )
+  }
+
+  tap_door(tab, house)
+}

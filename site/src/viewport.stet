@@ -58,6 +58,11 @@ pub action fly_to(square: Square) {
   @eye = showing(square)
 }
 
+pub fn confine_to(square: Square) {
+  @bounds = square
+  fly_to(square)
+}
+
 // Goes into the signed district that this house is in.
 pub fn dive_toward(house: Address) {
   fly_to(districts.around(house, max(@sign_level, 2)).square())

@@ -1,0 +1,36 @@
+.envelope {
+  padding: 0.7rem 0.9rem 0.9rem;
+  border: 7px solid;
+  border-image: repeating-linear-gradient(-45deg, #c2362b 0 10px, white 0 20px, #24519e 0 30px, white 0 40px) 7;
+  background: #fffefa;
+  color: #2d2a33;
+  box-shadow: 0 3px 10px #0003;
+  rotate: -1deg;
+  animation: arrive 0.5s;
+}
+
+p { margin: 0; font-family: var(--font-heading); }
+.recipient { font-size: 1.15rem; font-style: italic; }
+.address { font-size: 1.6rem; font-weight: 700; line-height: 1.2; }
+
+.stamp {
+  float: right;
+  display: grid;
+  padding: 0.5rem 0.35rem;
+  border: 3px dotted #fffefa;
+  background: #c2362b;
+  color: white;
+  rotate: 4deg;
+}
+
+.smudge { display: inline-block; width: 3rem; height: 0.6rem; border-radius: 50%; background: #24519eaa; filter: blur(3px); }
+
+.postcode { display: grid; grid-template-columns: repeat(8, 1fr); gap: 0.35rem; margin: 0.6rem 0 0; padding: 0; clear: both; list-style: none; }
+li { margin: 0; border: 1.5px solid var(--shade); border-radius: 0.3rem; color: var(--shade); font-weight: 700; line-height: 1.6; text-align: center; transition: background 0.2s; }
+.known { background: var(--shade); color: white; }
+.choosing { outline: 2.5px solid #2d2a33; outline-offset: 1px; }
+
+@media (max-width: 50rem) {
+  .envelope { padding: 0.3rem 0.7rem 0.6rem; }
+  .address { font-size: 1.3rem; }
+}

@@ -1,0 +1,86 @@
+// What a search round adds to the desk and to the map.
+import ./camera { Point }
+import ./districts { District }
+import ./doorstep { DoorMark, Doorstep }
+import ./envelope { Envelope }
+import ./fold_guide { FoldGuide }
+import ./game
+import ./round_parts { Result, Story }
+import ./search { Search, Visit }
+import ./signs { DoorNumber, Pinned, Signs }
+import ./viewport
+
+pub fn tap(search: Search, pixel: Point) {
+  house = viewport.house_under(pixel) else return
+  if not search.beat.has(house) { return }
+  if viewport.is_at_doors { game.knock(house) } else { viewport.dive_toward(house) }
+}
+
+pub view Marks(search: Search) {
+  if search.visit is some(visit) { <DoorMark house={visit.house}/> }
+  if not game.is_night {
+    <Signs/>
+  } else if viewport.is_at_doors {
+    for house in search.tried {
+      <Pinned district={districts.around(house, 0)}><DoorNumber house={house}/></Pinned>
+    }
+  }
+}
+
+pub view Panel(search: Search) {
+  known = known_district(search)
+
+  if search.letter() is some(letter) {
+    <Envelope
+      letter={letter}
+      beat={search.beat}
+      known={search.beat.level - known.level}
+      choosing={search.beat.level - viewport.district.level}
+    />
+    <div class="row">
+      <span class="tally">
+        "Letter {search.delivered + 1} of {search.letters.size} · {mistakes(search)}"
+      </span>
+      <button class="small end" on.click={viewport.fly_to(known.square())}>"Back on track"</button>
+    </div>
+  } else {
+    <Result stars={search.stars()}>
+      "You delivered {search.delivered} letters, and knocked at {mistakes(search)}."
+    </Result>
+  }
+  <div aria-live="polite">
+    if search.visit is some(visit) {
+      <Doorstep house={visit.house} remark={remark(search, visit)}/>
+    } else {
+      <Story/>
+    }
+  </div>
+  if search.letter() is none { return }
+  if game.is_night {
+    <FoldGuide district={search.beat} title="Across tonight's whole map"/>
+  } else {
+    <FoldGuide district={viewport.district} title="In this district"/>
+  }
+}
+
+fn mistakes(search: Search) -> Text { search.wrong_doors.with_noun("wrong door", "wrong doors") }
+
+// The smallest district that the player knows has the number in it. By day the signs tell them,
+// and at night only the residents do.
+fn known_district(search: Search) -> District {
+  letter = search.letter() else return search.beat
+  if game.is_night { return search.narrowed_to() }
+  shared = viewport.district.widened_to(letter.written())
+  if shared.level < search.beat.level { shared } else { search.beat }
+}
+
+fn remark(search: Search, visit: Visit) -> Text {
+  match visit.answer {
+    :thanks => "For me? Thank you!"
+    :next_door => "That's for my neighbor."
+    :wrong_door => {
+      postcode = search.beat.postcode(visit.house).map(quarter => quarter.letter).join(" ")
+      "Not for me, sorry. My postcode is {postcode}."
+    }
+  }
+}
