@@ -29,8 +29,8 @@ test "each quarter's sign has its letter and its numbers" {
 
 test "from close by, each door has its number" {
   tab = open_game()
-  for _ in 0..13 { tap_cell(tab, 0, 0, 2) }
-  expect tab.texts(css(".door-number"))[..12].join(" ") == "0 1 14 15 16 19 20 21 234 235 3 2"
+  for _ in 0..14 { tap_cell(tab, 0, 0, 2) }
+  expect tab.texts(css(".door-number"))[..12].join(" ") == "0 1 14 15 16 19 3 2 13 12 17 18"
   expect tab.count(css(".sign")) == 0
 }
 

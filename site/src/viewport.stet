@@ -27,7 +27,7 @@ pub live district = districts.around(
 )
 
 // Whether it's close enough to read the door numbers, and to knock.
-pub live is_at_doors = @eye.span < 5.5 or (@eye.span < 10.0 and @scale >= 70.0)
+pub live is_at_doors = @sign_level == 1
 
 task measure {
   await page.watch_rect(".map", found => {
