@@ -1,5 +1,6 @@
 import ./camera { Point }
 import ./game
+import ./home { Home }
 import ./map { CityMap }
 import ./round_parts { Heading }
 import ./search_screen
@@ -14,14 +15,11 @@ fn tap(pixel: Point) {
 
 view Page() {
   <main class="game" class.light={not game.is_night} class.dark={game.is_night}>
-    <div class="desk">
+    // The key scrolls the desk back to its top for each new screen.
+    <div class="desk" key={game.screens_shown}>
       if game.play is not :off_duty { <Heading/> }
       match game.play {
-        :off_duty => {
-          <h1>"The Longest Street"</h1>
-          <button on.click={game.start(:first_morning)}>"First morning"</button>
-          <stroll.Panel/>
-        }
+        :off_duty => <Home/>
         :searching(search) => <search_screen.Panel search={search}/>
       }
     </div>

@@ -25,6 +25,8 @@ pub fn Point.plot(self) -> Plot {
   Plot { x: @x.floor().to_int_clamped(), y: @y.floor().to_int_clamped() }
 }
 
+pub fn middle_of(plot: Plot) -> Point { Point { x: F64(plot.x) + 0.5, y: F64(plot.y) + 0.5 } }
+
 pub fn showing(square: Square) -> Camera {
   width = F64(square.width)
   Camera {

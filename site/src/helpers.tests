@@ -14,7 +14,9 @@ pub fn open_game() -> BrowserTab {
   tab
 }
 
+// The pause keeps two taps from being taken for a double click.
 pub fn tap_at(tab: BrowserTab, x: F64, y: F64) {
+  wait(1s)
   tab.point_at(the_map(), x, y)
   tab.pointer_down()
   tab.pointer_up()
@@ -64,4 +66,10 @@ pub fn find(tab: BrowserTab, house: Int) {
   }
 
   tap_door(tab, house)
+}
+
+pub fn open_round(title: Str) -> BrowserTab {
+  tab = open_game()
+  tab.click(css(".rounds strong", text: title))
+  tab
 }

@@ -8,8 +8,16 @@ import ./viewport
 
 pub view CityMap(children: view(), on.tap: Point) {
   var pointers = gestures.Pointers.new()
+  var taps = gestures.Taps.new()
 
-  // A tap during a flight is probably half of a double click, and can't have been aimed.
+  // The first half of a double click may move the map, so the second would land on the wrong house.
+  fn lift(event: PointerEvent) {
+    if @pointers.lift(event) and not @taps.is_double(event) {
+      tap(Point { x: event.x, y: event.y })
+    }
+  }
+
+  // A tap during a flight can't have been aimed.
   fn tap(pixel: Point) {
     if not viewport.is_flying { on.tap(pixel) }
   }
@@ -32,7 +40,7 @@ pub view CityMap(children: view(), on.tap: Point) {
       aria-label="Map. The arrow keys move, plus and minus zoom, and Enter taps the middle."
       on.pointerdown={if event.button == 0 { @pointers.press(event) }}
       on.pointermove={if @pointers.move(event) is some(motion) { viewport.follow(motion) }}
-      on.pointerup={if @pointers.lift(event) { tap(Point { x: event.x, y: event.y }) }}
+      on.pointerup={lift(event)}
       on.pointercancel={@pointers.cancel(event)}
       on.wheel.prevent={viewport.follow(gestures.wheel(event, always_zooms: true))}
       on.keydown={press_key(event)}

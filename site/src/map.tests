@@ -69,10 +69,12 @@ test "the keys pan, go into a district and come back out" {
 
 test "a double click flies into just one district" {
   tab = open_game()
-  tab.set_reduced_motion(false)
+  (is_reduced, pause) = each((false, 400ms), (true, 100ms))
+  tab.set_reduced_motion(is_reduced)
   tap_cell(tab, 0, 0, 2)
-  wait(400ms)
-  tap_cell(tab, 0, 0, 2)
+  wait(pause)
+  tab.pointer_down()
+  tab.pointer_up()
   wait(1s)
   expect tab.texts(css(".sign .last"))[0] == "to 268,435,455"
 }

@@ -13,7 +13,9 @@ import ./viewport
 pub fn tap(search: Search, pixel: Point) {
   house = viewport.house_under(pixel) else return
   if not search.beat.has(house) { return }
-  if viewport.is_at_doors { game.knock(house) } else { viewport.dive_toward(house) }
+  if not viewport.is_at_doors { return viewport.dive_toward(house) }
+  game.knock(house)
+  viewport.reveal_neighbor(house)
 }
 
 pub view Marks(search: Search) {

@@ -1,7 +1,6 @@
 // Between rounds, the whole city is open to wander in.
 import ./camera { Point }
 import ./city { Address }
-import ./districts
 import ./doorstep { DoorMark, Doorstep }
 import ./fold_guide { FoldGuide }
 import ./residents
@@ -15,18 +14,20 @@ table Sight    | title: Str               | house: Address {
   last         | "The end of the street"  | 4_294_967_295
 }
 
-var visited: Address? = none
+pub var visited: Address? = none
+
+pub fn end() { @visited = none }
 
 pub fn tap(pixel: Point) {
   house = viewport.house_under(pixel) else return
-  if viewport.is_at_doors { @visited = house } else { viewport.dive_toward(house) }
+  if not viewport.is_at_doors { return viewport.dive_toward(house) }
+  @visited = house
+  viewport.reveal_neighbor(house)
 }
 
-// The block is centered on the house, so that all of its neighbors show.
 fn visit(house: Address) {
   @visited = house
-  plot = city.plot_of(house)
-  viewport.fly_to(districts.Square { x: plot.x - 2, y: plot.y - 2, width: 5 })
+  viewport.center_on(house)
 }
 
 pub view Marks() {

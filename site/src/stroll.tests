@@ -4,7 +4,11 @@ import ./helpers { open_game, tap_cell, words }
 
 with test_tabs
 
-fn open_stroll() -> BrowserTab { open_game() }
+fn open_stroll() -> BrowserTab {
+  tab = open_game()
+  tab.click("Explore")
+  tab
+}
 
 fn go_to(tab: BrowserTab, number: Str) {
   tab.type("Visit any house", number)

@@ -5,6 +5,7 @@ import extra/gestures { Motion }
 import ./camera { Camera, Frame, Point, showing }
 import ./city { Address }
 import ./districts { Square, whole_city }
+import ./fences
 import ./flight { Flight }
 import ./survey
 
@@ -66,6 +67,20 @@ pub fn confine_to(square: Square) {
 // Goes into the signed district that this house is in.
 pub fn dive_toward(house: Address) {
   fly_to(districts.around(house, max(@sign_level, 2)).square())
+}
+
+pub fn center_on(house: Address) {
+  plot = city.plot_of(house)
+  fly_to(Square { x: plot.x - 2, y: plot.y - 2, width: 5 })
+}
+
+// Moves over if the neighbor that a resident tells of is off the screen.
+pub fn reveal_neighbor(house: Address) {
+  hint = fences.back_fence(house) else return
+  plot = city.plot_of(hint.neighbor)
+  pixel = pixel_of(camera.middle_of(plot))
+  is_in_view = 0.0 < pixel.x < @frame.width and 0.0 < pixel.y < @frame.height
+  if @bounds.has(plot) and not is_in_view { center_on(house) }
 }
 
 pub fn follow(motion: Motion) {
