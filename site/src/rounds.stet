@@ -15,7 +15,7 @@ pub table story(round: Round) -> Str {
   :first_morning => "The numbers rise by one from each door to the next. Tap the right house to deliver its letter."
   :old_town      => "The street visits a district's quarters in the order A, B, C, D. Tap the one that the postcode names, then the next inside it. Watch how the fold turns."
   :rainy_day     => "Rain has washed these numbers away. Find the neighbor on the envelope, knock, and ask."
-  :lights_out    => "It's too dark for signs, so follow the arrows. B and C repeat their district's fold, while A and D turn the other way."
+  :lights_out    => "It's too dark for signs, but a lantern marks where the street comes in, at quarter A. B and C repeat their district's fold, while A and D turn the other way."
   :pen_pals      => "The whole city is yours. These two friends write every day, so listen to what the first one tells you."
   :dead_of_night => "Six folds deep, in the dark. If you're lost, any resident will tell you how much of the postcode you have right."
 }

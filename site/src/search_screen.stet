@@ -7,7 +7,7 @@ import ./fold_guide { FoldGuide }
 import ./game
 import ./round_parts { Result, Story }
 import ./search { Search, Visit }
-import ./signs { DoorNumber, Pinned, Signs }
+import ./signs { DistrictFrame, DoorNumber, Pinned, Signs }
 import ./viewport
 
 pub fn tap(search: Search, pixel: Point) {
@@ -20,6 +20,7 @@ pub fn tap(search: Search, pixel: Point) {
 
 pub view Marks(search: Search) {
   if search.visit is some(visit) { <DoorMark house={visit.house}/> }
+  <DistrictFrame is_night={game.is_night}/>
   if not game.is_night {
     <Signs/>
   } else if viewport.is_at_doors {

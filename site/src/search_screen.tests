@@ -79,3 +79,9 @@ test "at night, only a knock shows a number or lights the postcode" {
   tap_cell(tab, plot.x % 4, plot.y % 4, 4)
   expect words(tab, ".door-number") == "{next_door}" and tab.count(css(".known")) == 2
 }
+
+// The beat is Nos. 192 to 255. The street comes up into it from No. 191, at its south-east corner.
+test "at night, the lantern hangs where the street comes in" {
+  tab = open_round("Lights out")
+  expect tab.attribute(css(".lantern"), each("cx", "cy"))?.to_float()?.round() == some(800.0)
+}

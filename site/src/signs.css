@@ -9,3 +9,6 @@ rect { fill: #fffdf6; }
 .door-number rect { stroke: #6b563f; }
 
 @keyframes appear { from { opacity: 0; } }
+
+.district-frame path { fill: none; stroke: light-dark(#2d2a33, #ffd66b); stroke-width: 2.5; }
+.lantern { fill: #fff0b8; stroke: #ffd66b55; stroke-width: 20; }

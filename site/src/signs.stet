@@ -58,3 +58,25 @@ pub view DoorNumber(house: Int) {
     <text y="15">{digits}</text>
   </g>
 }
+
+// Frames the district whose quarters are being chosen from. At night, it also divides that into
+// quarters, and hangs a lantern in the corner where the street comes in.
+pub view DistrictFrame(is_night: Bool = false) {
+  square = viewport.district.square()
+  corner = viewport.corner_of(square)
+  size = F64(square.width) * viewport.scale
+
+  <g class="district-frame" transform="translate({corner.x} {corner.y})">
+    <path d="M0 0H{size}V{size}H0z"/>
+    if is_night {
+      entrance = viewport.district.corner_of(:a)
+      <path d="M{size / 2.0} 0V{size}M0 {size / 2.0}H{size}" stroke-dasharray="3 7"/>
+      <circle
+        class="lantern"
+        cx={if entrance is :north_west | :south_west { 0.0 } else { size }}
+        cy={if entrance is :north_west | :north_east { 0.0 } else { size }}
+        r="9"
+      />
+    }
+  </g>
+}

@@ -4,7 +4,7 @@ import ./city { Address }
 import ./doorstep { DoorMark, Doorstep }
 import ./fold_guide { FoldGuide }
 import ./residents
-import ./signs { Signs }
+import ./signs { DistrictFrame, Signs }
 import ./viewport
 
 table Sight    | title: Str               | house: Address {
@@ -32,6 +32,7 @@ fn visit(house: Address) {
 
 pub view Marks() {
   if @visited is some(house) { <DoorMark house={house}/> }
+  <DistrictFrame/>
   <Signs/>
 }
 
