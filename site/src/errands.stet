@@ -1,0 +1,85 @@
+// Makes up errands that are worth puzzling over.
+import random { Rng }
+
+import ./camera { Point, middle_of }
+import ./city { Address }
+import ./districts { Square }
+import ./fences { Footpath }
+import ./hilbert { Plot }
+import ./planner
+import ./walk { Errand, Move }
+
+pub fn deal(square: Square, letters: Int, paths: Int, seed: Int) -> Errand {
+  var rng = random.new(seed)
+  loop {
+    errand = scatter(square, letters, paths, edit rng) else continue
+    if is_interesting(errand, square) { return errand }
+  }
+}
+
+// The footpaths save a good deal, some of them are decoys, and the best walk is no longer than the
+// street that's on the map.
+fn is_interesting(errand: Errand, square: Square) -> Bool {
+  best = planner.shortest(errand)
+  2 <= best.legs.count(leg => leg.has_footpath()) < errand.paths.size
+    and best.steps() < square.width * square.width
+    and 3 * best.steps() <= 2 * planner.steps_by_street_alone(errand)
+}
+
+// Where on the map a move's marker stands.
+pub fn place_of(errand: Errand, move: Move) -> Point {
+  match move {
+    :to_letter(at) => house_place(errand.letters[at])
+    :over_path(at) => gate_place(errand.paths[at])
+  }
+}
+
+pub fn house_place(house: Address) -> Point { middle_of(city.plot_of(house)) }
+
+fn gate_place(path: Footpath) -> Point { house_place(path.low).toward(house_place(path.high), 0.5) }
+
+// This is none if the first markers leave no room for the rest.
+fn scatter(square: Square, letters: Int, paths: Int, edit rng: Rng) -> Errand? {
+  var errand = Errand { start: any_house(square, edit rng), letters: [], paths: [] }
+  for _ in 0..1000 {
+    if errand.paths.size < paths {
+      path = any_footpath(square, edit rng) else continue
+      if has_room(errand, square, gate_place(path)) { errand.paths.push(path) }
+    } else if errand.letters.size < letters {
+      house = any_house(square, edit rng)
+      if has_room(errand, square, house_place(house)) { errand.letters.push(house) }
+    } else {
+      return errand
+    }
+  }
+
+  none
+}
+
+// Markers stay a finger's width apart, even on a phone.
+fn has_room(errand: Errand, square: Square, place: Point) -> Bool {
+  taken = errand.moves().map(move => place_of(errand, move)) + [house_place(errand.start)]
+  taken.all(other => other.distance_to(place) >= F64(square.width) / 8.0)
+}
+
+fn house_in(square: Square, x: Int, y: Int) -> Address {
+  city.house_at(Plot { x: square.x + x, y: square.y + y }) else panic("an errand is in the city")
+}
+
+fn any_house(square: Square, edit rng: Rng) -> Address {
+  house_in(square, rng.below(square.width), rng.below(square.width))
+}
+
+// Tries a spot where a hedge could show while the whole square is on the screen.
+fn any_footpath(square: Square, edit rng: Rng) -> Footpath? {
+  bends = min(square.width, 16)
+  line = rng.between(1, bends - 1) * (square.width / bends)
+  along = rng.below(square.width)
+  path = try if rng.chance(0.5) {
+    fences.footpath(house_in(square, line - 1, along), house_in(square, line, along))
+  } else {
+    fences.footpath(house_in(square, along, line - 1), house_in(square, along, line))
+  }
+
+  if path.gap() >= square.width * square.width / 12 { path } else { none }
+}
