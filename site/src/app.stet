@@ -5,11 +5,14 @@ import ./map { CityMap }
 import ./round_parts { Heading }
 import ./search_screen
 import ./stroll
+import ./walk_desk
+import ./walk_marks
 
 fn tap(pixel: Point) {
   match game.play {
     :off_duty => stroll.tap(pixel)
     :searching(search) => search_screen.tap(search, pixel)
+    :walking(route, _) => walk_marks.tap(route.errand, pixel)
   }
 }
 
@@ -21,12 +24,14 @@ view Page() {
       match game.play {
         :off_duty => <Home/>
         :searching(search) => <search_screen.Panel search={search}/>
+        :walking(route, best) => <walk_desk.Panel route={route} best={best}/>
       }
     </div>
     <CityMap on.tap={tap(value)}>
       match game.play {
         :off_duty => <stroll.Marks/>
         :searching(search) => <search_screen.Marks search={search}/>
+        :walking(route, _) => <walk_marks.Marks route={route}/>
       }
     </CityMap>
   </main>

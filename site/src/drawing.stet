@@ -1,7 +1,7 @@
 // SVG paths for a patch of the map. All the shapes of one color make up a single path, which keeps
 // the page to a few dozen elements.
 import ./camera { Point }
-import ./city { Side }
+import ./city { Address, Side }
 import ./survey { Cell }
 
 // A cell is this many units wide in the paths.
@@ -46,6 +46,21 @@ pub fn street(cells: [Cell], blend: F64) -> Text {
       )
     )
     .join("")
+}
+
+// The part of the street between two houses.
+pub fn stretch(cells: [Cell], a: Address, b: Address, blend: F64) -> Text {
+  (low, high) = (min(a, b), max(a, b))
+  var path = ""
+  for cell in cells {
+    if cell.district.last() < low or cell.district.first() > high { continue }
+    here = bend(cell.column, cell.row, blend)
+    from = if cell.district.has(low) { here } else { crossing(cell, -1, blend) }
+    to = if cell.district.has(high) { here } else { crossing(cell, 1, blend) }
+    path.add(curve(from, here, to))
+  }
+
+  path
 }
 
 // Arrowheads that point the way the numbers rise, as the street leaves every second cell.

@@ -16,6 +16,9 @@ test "the street joins each house to the next" {
   expect arrows(first_block()) == "M150 100m-6-3l6 7 6-7M50 200m-6-3l6 7 6-7"
 }
 
+expect stretch(first_block(), 2, 1, 0.0)
+  == "M150 50C150 50 150 50 150 100M150 100C150 150 150 150 150 150"
+
 // Folded up, the block is a point from which the street heads south.
 expect street(first_block()[2..3], 1.0) == "M100 100C100 100 100 100 100 200"
 

@@ -1,17 +1,29 @@
 // The round that's being played.
 import ./city { Address }
 import ./districts { whole_city }
+import ./errands
+import ./planner
 import ./progress
 import ./rounds { Round }
 import ./search { Search }
 import ./stroll
 import ./viewport
+import ./walk { Move, Walk }
 
-pub type Play = off_duty | searching(Search)
+pub type Play = off_duty | searching(Search) | walking(route: Walk, best: Walk)
 
 pub var round = Round.first_morning
 pub var play = Play.off_duty
 pub var screens_shown = 0
+
+// The move that the pointer or the focus is on.
+pub var considered: Move? = none
+
+// The shortest walk, while it's shown in place of the player's.
+pub var answer: Walk? = none
+
+// How much of the latest leg the carrier has been seen to walk, from 0 to 1.
+pub var stride = 1.0
 
 pub live is_night = @round.is_night and @play is not :off_duty
 
@@ -20,9 +32,14 @@ pub fn start(chosen: Round) {
   @round = chosen
   @play = match chosen.plan() {
     :search(beat, bag) => :searching(search.deal(beat, bag, seed))
+    :route(square, letters, paths) => {
+      errand = errands.deal(square, letters, paths, seed)
+      :walking(Walk(errand), planner.shortest(errand))
+    }
   }
 
   @screens_shown += 1
+  clear_route_marks()
   stroll.end()
   viewport.confine_to(chosen.square())
 }
@@ -38,4 +55,53 @@ pub fn knock(house: Address) {
     current.knock(house)
     if current.letter() is none { progress.record(@round, current.stars()) }
   }
+}
+
+pub fn consider(move: Move?) { @considered = move }
+
+pub fn go(move: Move) {
+  @considered = none
+  if edit @play is :walking(route, best) and route.allows(move) {
+    steps = route.leg_for(move).steps()
+    route.go(move)
+    if route.is_done() {
+      progress.record(@round, walk.stars(route.steps(), best.steps()))
+    }
+
+    animate_stride(steps)
+  }
+}
+
+action animate_stride(steps: Int) {
+  restart if running
+
+  if viewport.prefers_stillness() { return }
+  milliseconds = min(100.0 + 45.0 * F64(steps), 1200.0)
+  @stride = 0.0
+  began = await Window.next_frame()
+  while @stride < 1.0 {
+    now = await Window.next_frame()
+    @stride = min((now - began) / milliseconds, 1.0)
+  }
+}
+
+pub fn undo() {
+  clear_route_marks()
+  if edit @play is :walking(route, _) { route.undo() }
+}
+
+pub fn start_over() {
+  clear_route_marks()
+  if edit @play is :walking(route, best) { route = Walk(best.errand) }
+}
+
+pub fn toggle_answer() {
+  @answer = if @answer is none and @play is :walking(_, best) { some(best) } else { none }
+}
+
+fn clear_route_marks() {
+  animate_stride.stop()
+  @stride = 1.0
+  @considered = none
+  @answer = none
 }

@@ -23,7 +23,8 @@ table Build | walls: Str                   | roof: Str                          
 // Seven is odd, so the pattern of builds doesn't line up with the blocks of four.
 fn build_of(address: Int) -> Build { Build.all[address % 7 % 3] }
 
-fn placement(patch: Patch) -> Text {
+// The transform that puts a patch's paths where the camera sees them.
+pub fn placement(patch: Patch) -> Text {
   width = hilbert.width(patch.level)
   corner = viewport.corner_of(Square { x: patch.left * width, y: patch.top * width, width })
   "translate({corner.x} {corner.y}) scale({F64(width) * viewport.scale / cell_units})"

@@ -44,11 +44,13 @@ pub fn corner_of(square: Square) -> Point { pixel_of(Point { x: F64(square.x), y
 
 pub fn house_under(pixel: Point) -> Address? { city.house_at(@eye.place_at(pixel, @frame).plot()) }
 
+pub fn prefers_stillness() -> Bool { Window.matches_media("(prefers-reduced-motion: reduce)") }
+
 pub action fly_to(square: Square) {
   restart if running
 
   flight = Flight(@eye, showing(square))
-  if not Window.matches_media("(prefers-reduced-motion: reduce)") {
+  if not prefers_stillness() {
     start = await Window.next_frame()
     while @eye != showing(square) {
       now = await Window.next_frame()

@@ -1,0 +1,14 @@
+.scores { display: grid; grid-template-columns: 1fr 1fr; gap: 0.5rem; margin: 0; padding: 0.6rem 0.9rem; border-radius: 0.75rem; background: var(--desk); }
+.scores div { display: block; }
+.scores dt { font-size: 0.8rem; }
+.scores dd { margin: 0; font-size: 1.15rem; font-weight: 700; }
+.yours { color: var(--post-blue); }
+
+.bag { display: grid; gap: 0.35rem; margin: 0; padding: 0; list-style: none; }
+.bag li { display: flex; gap: 0.6rem; margin: 0; }
+.bag b { margin-left: auto; font-variant-numeric: tabular-nums; }
+.tag { width: 1.9rem; border-radius: 0.25rem; background: #d42a1e; color: white; font-weight: 700; text-align: center; }
+.delivered { color: var(--muted-foreground); }
+.delivered .tag { background: #2c7a3d; }
+
+.forecast { padding: 0.5rem 0.75rem; border-radius: 0.5rem; background: #fff0a8; }

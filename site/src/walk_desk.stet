@@ -1,0 +1,64 @@
+// The desk during a route round.
+import ./game
+import ./planner
+import ./residents { name_at, numbered }
+import ./round_parts { Result, Story }
+import ./walk { Walk }
+import ./walk_marks { describe }
+
+fn in_steps(count: Int) -> Text {
+  if count == 1 { "1 step" } else { "{count.with_commas()} steps" }
+}
+
+pub view Panel(route: Walk, best: Walk) {
+  live by_street = planner.steps_by_street_alone(best.errand)
+
+  <dl class="scores">
+    <div><dt>"Your steps"</dt><dd class="yours">{route.steps().with_commas()}</dd></div>
+    <div><dt>"Fewest possible"</dt><dd class="fewest">{best.steps().with_commas()}</dd></div>
+  </dl>
+  if route.is_done() {
+    extra = route.steps() - best.steps()
+    <Result stars={walk.stars(route.steps(), best.steps())}>
+      if extra == 0 {
+        "Nobody could do it in fewer. "
+      } else {
+        "You could have saved {in_steps(extra)}. "
+      }
+      "By the street alone, it takes {in_steps(@by_street)}."
+    </Result>
+  }
+  <div class="row">
+    if route.is_done() {
+      <button on.click={game.toggle_answer()}>
+        if game.answer is none { "Show the shortest" } else { "Show mine" }
+      </button>
+    } else {
+      <button disabled={route.legs.is_empty()} on.click={game.undo()}>"Undo"</button>
+    }
+    <button disabled={route.legs.is_empty()} on.click={game.start_over()}>"Start over"</button>
+  </div>
+  if route.is_done() { return }
+  <Story/>
+  <Bag route={route}/>
+  if game.considered is some(move) and route.allows(move) {
+    <p class="forecast">
+      "{describe(route.errand, move)}: " <b>{in_steps(route.leg_for(move).steps())}</b>
+    </p>
+  }
+}
+
+view Bag(route: Walk) {
+  <p class="position" role="status">"You're at " <b>{numbered(route.position())}</b></p>
+  <ol class="bag">
+    for at, house in route.errand.letters key at {
+      <li class.delivered={route.has_passed(house)}>
+        <span class="tag">
+          if route.has_passed(house) { "✓" } else { "{at + 1}" }
+        </span>
+        <span>{name_at(house)}</span>
+        <b>{house.with_commas()}</b>
+      </li>
+    }
+  </ol>
+}

@@ -1,0 +1,99 @@
+import test_tabs { BrowserTab, css, wait }
+
+import ./city
+import ./fences
+import ./helpers { number_in, open_round, pieces, tap_on, words }
+import ./walk { Errand, Move }
+
+with test_tabs
+
+// Works out the errand from what the page shows.
+fn read_errand(tab: BrowserTab) -> Errand {
+  letters = tab.texts(css(".bag b")).map(text => city.Address(number_in(text)))
+  var errand = Errand { start: number_in(words(tab, ".position")), letters, paths: [] }
+  for position in letters.size..tab.count(css(".marker")) {
+    label = tab.name_of(css(":nth-child({position + 1} of .marker)"))
+    (low, high) = label.cut_text(" and ")
+    errand.paths.push(
+      fences.footpath(number_in(low), number_in(high else "")) else panic("{label} is no shortcut")
+    )
+  }
+
+  errand
+}
+
+fn play(tab: BrowserTab, plan: Walk) {
+  var so_far = Walk(plan.errand)
+  for leg in plan.legs {
+    move = plan.errand.moves().first_where(choice => so_far.leg_for(choice) == leg)
+      else panic("every leg is a move")
+    tap_on(tab, describe(plan.errand, move))
+    so_far.go(move)
+  }
+}
+
+test "each route round can be walked in the steps that it promises" {
+  tab = open_round(each("Garden gates", "The long way round", "Four corners", "Postmaster general"))
+  play(tab, planner.shortest(read_errand(tab)))
+  expect words(tab, ".yours") == words(tab, ".fewest")
+    and tab.count(css(".pin:not(.delivered)")) == 0
+  expect words(tab, ".result p").starts_with("Nobody could do it in fewer.")
+  tab.click("All rounds")
+  expect tab.count(css(".earned")) == 3
+}
+
+test "a walk by the street alone is counted, and can be compared with the shortest" {
+  tab = open_round("Four corners")
+  errand = read_errand(tab)
+  stops = (errand.letters + [errand.start]).sorted()
+  (low, high) = (stops[0], stops[stops.size - 1])
+  steps = high - low + min(errand.start - low, high - errand.start)
+  extra = steps - number_in(words(tab, ".fewest"))
+  play(tab, planner.shortest(Errand { ..errand, paths: [] }))
+  expect words(tab, ".result p")
+    == "You could have saved {extra.with_commas()} steps. By the street alone, it takes {steps.with_commas()} steps."
+  expect tab.count(css(".earned")) == 1 and tab.count(css(".gate.used")) == 0
+
+  tab.click("Show the shortest")
+  expect pieces(tab, ".trail.answer") > 0 and tab.count(css(".gate.used")) >= 1
+  tab.click("Start over")
+  expect words(tab, ".yours") == "0"
+    and tab.count(css(".answer")) == 0
+    and read_errand(tab) == errand
+}
+
+test "a footpath costs what its preview says, and can be undone in mid-stride" {
+  tab = open_round("The long way round")
+  errand = read_errand(tab)
+  path = errand.paths[0]
+  ends = [path.low, path.high].sorted_by(end => (end - errand.start).abs())
+  steps = (ends[0] - errand.start).abs() + 1
+  carrier = tab.attribute(css(".carrier"), "transform")
+
+  tab.focus(describe(errand, :over_path(0)))
+  expect words(tab, ".forecast b") == "{steps} steps" and pieces(tab, ".preview") == steps
+  tab.set_reduced_motion(false)
+  tab.press("enter")
+  expect words(tab, ".yours") == "{steps}" and number_in(words(tab, ".position")) == ends[1]
+
+  wait(100ms)
+  tab.click("Undo")
+  expect words(tab, ".yours") == "0" and tab.is_disabled("Undo")
+  expect tab.attribute(css(".carrier"), "transform") == carrier
+}
+
+// This round's square starts 16 houses east, and each house is 50 pixels wide.
+test "letters are drawn on their houses, and footpaths on the hedge between theirs" {
+  tab = open_round("The long way round")
+  errand = read_errand(tab)
+  for move in errand.moves() {
+    (a, b) = match move {
+      :to_letter(at) => (errand.letters[at], errand.letters[at])
+      :over_path(at) => (errand.paths[at].low, errand.paths[at].high)
+    }
+
+    (from, to) = (city.plot_of(a), city.plot_of(b))
+    place = "translate({65 + 25 * (from.x + to.x - 32)}.0 {65 + 25 * (from.y + to.y)}.0)"
+    expect (tab.attribute(describe(errand, move), "transform") else "").starts_with(place)
+  }
+}

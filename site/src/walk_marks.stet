@@ -1,0 +1,132 @@
+// What a route round draws on the map: the trail, the footpaths, the letters and the carrier.
+import ./camera { Point }
+import ./city { Address }
+import ./drawing
+import ./errands { house_place, place_of }
+import ./fences { Footpath }
+import ./game
+import ./residents { numbered }
+import ./scenery
+import ./survey
+import ./viewport
+import ./walk { Errand, Leg, Move, Walk }
+
+// A tap this many pixels from a marker still counts.
+const reach = 28.0
+
+pub fn tap(errand: Errand, pixel: Point) {
+  distances =
+    errand.moves().map(move => (move, viewport.pixel_of(place_of(errand, move)).distance_to(pixel)))
+  (nearest, distance) = distances.min_by(pair => pair.1) else return
+  if distance <= reach { game.go(nearest) }
+}
+
+pub fn describe(errand: Errand, move: Move) -> Text {
+  match move {
+    :to_letter(at) => "Letter for {numbered(errand.letters[at])}"
+    :over_path(at) =>
+      "Footpath between {numbered(errand.paths[at].low)} and {numbered(errand.paths[at].high)}"
+  }
+}
+
+// The legs as far as the carrier has got, while the last one is still being walked.
+fn walked(legs: [Leg], part: F64) -> List<Leg> {
+  last = legs.last() else return legs
+  if part >= 1.0 { return legs }
+  reached: Address = last.from + (F64(last.gate - last.from) * part).to_int_clamped()
+  legs[..legs.size - 1] + [Leg { from: last.from, gate: reached, to: reached }]
+}
+
+pub view Marks(route: Walk) {
+  live legs = game.answer?.legs else walked(route.legs, game.stride)
+
+  errand = route.errand
+
+  <Trail legs={@legs} kind={if game.answer is none { "walked" } else { "answer" }}/>
+  if game.considered is some(move) and route.allows(move) {
+    <Trail legs={[route.leg_for(move)]} kind="preview"/>
+  }
+  for position, move in errand.moves() key position {
+    <Marker errand={errand} move={move}>
+      match move {
+        :to_letter(at) => <LetterPin
+          number={at + 1}
+          is_delivered={@legs.any(leg => leg.passes(errand.letters[at]))}
+        />
+        :over_path(at) => <Gate path={errand.paths[at]} legs={@legs}/>
+      }
+    </Marker>
+  }
+  <Carrier house={@legs.last()?.to else errand.start}/>
+}
+
+view Trail(legs: [Leg], kind: Literal) {
+  live detail = survey.street_detail(viewport.eye)
+  live patch = survey.patch(viewport.eye, viewport.frame, @detail.level)
+  live cells = @patch.cells()
+  live path = legs.map(leg => drawing.stretch(@cells, leg.from, leg.gate, @detail.blend)).join("")
+
+  <path class="trail {kind}" d={@path} transform={scenery.placement(@patch)}/>
+}
+
+// Markers are drawn 40 units wide, and are sized to suit the map.
+fn standing_at(place: Point) -> Text {
+  pixel = viewport.pixel_of(place)
+  width = max(viewport.scale * 0.7, min(viewport.frame.width, viewport.frame.height) / 21.0)
+  "translate({pixel.x.to_fixed(1)} {pixel.y.to_fixed(1)}) scale({max(width, 26.0) / 40.0})"
+}
+
+view Marker(errand: Errand, move: Move, children: view()) {
+  <g
+    class="marker"
+    transform={standing_at(place_of(errand, move))}
+    role="button"
+    tabindex="0"
+    aria-label={describe(errand, move)}
+    on.pointerenter={game.consider(move)}
+    on.pointerleave={game.consider(none)}
+    on.focus={game.consider(move)}
+    on.blur={game.consider(none)}
+    on.keydown={
+      if event.key is "Enter" | " " {
+        event.stop_propagation()
+        event.prevent_default()
+        if not event.repeat { game.go(move) }
+      }
+    }
+  >
+    children()
+  </g>
+}
+
+view LetterPin(number: Int, is_delivered: Bool) {
+  <g class="pin" class.delivered={is_delivered}>
+    <rect x="-20" y="-15" width="40" height="30" rx="4"/>
+    <path d="M-17-12l17 8 17-8"/>
+    <text y="11">
+      if is_delivered { "✓" } else { "{number}" }
+    </text>
+  </g>
+}
+
+// A little bridge of planks, which lies across its hedge.
+view Gate(path: Footpath, legs: [Leg]) {
+  is_upright = house_place(path.low).x == house_place(path.high).x
+  is_used =
+    legs.any(leg => min(leg.gate, leg.to) == path.low and max(leg.gate, leg.to) == path.high)
+
+  <g class="gate" class.used={is_used} transform="rotate({if is_upright { 90 } else { 0 }})">
+    <circle r="19"/>
+    <rect x="-19" y="-8" width="38" height="16" rx="2"/>
+    <path d="M-11-8v16m7.3-16v16m7.3-16v16m7.3-16v16M-21-9h42m-42 18h42"/>
+  </g>
+}
+
+view Carrier(house: Address) {
+  <g class="carrier" transform={standing_at(house_place(house))}>
+    <circle class="halo" r="18"/>
+    <circle class="face" cy="3" r="9"/>
+    <path class="cap" d="M-9 0l-2-8q11-7 22 0l-2 5 6 3z"/>
+    <path class="smile" d="M-3 3v1m6-1v1m-6 3q3 3 6 0"/>
+  </g>
+}
