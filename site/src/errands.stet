@@ -66,15 +66,25 @@ fn house_in(square: Square, x: Int, y: Int) -> Address {
   city.house_at(Plot { x: square.x + x, y: square.y + y }) else panic("an errand is in the city")
 }
 
+// How many bends of the street fit across a square while all of it is on the screen.
+fn bends_across(square: Square) -> Int { min(square.width, 16) }
+
+// A distance into the square that's near the middle of a bend, so that from high up it's plain
+// which stretch of the street a marker is on.
+fn any_offset(square: Square, edit rng: Rng) -> Int {
+  bend = square.width / bends_across(square)
+  rng.below(bends_across(square)) * bend + rng.between(bend * 2 / 5, bend * 3 / 5)
+}
+
 fn any_house(square: Square, edit rng: Rng) -> Address {
-  house_in(square, rng.below(square.width), rng.below(square.width))
+  house_in(square, any_offset(square, edit rng), any_offset(square, edit rng))
 }
 
 // Tries a spot where a hedge could show while the whole square is on the screen.
 fn any_footpath(square: Square, edit rng: Rng) -> Footpath? {
-  bends = min(square.width, 16)
+  bends = bends_across(square)
   line = rng.between(1, bends - 1) * (square.width / bends)
-  along = rng.below(square.width)
+  along = any_offset(square, edit rng)
   path = try if rng.chance(0.5) {
     fences.footpath(house_in(square, line - 1, along), house_in(square, line, along))
   } else {

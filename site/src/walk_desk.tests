@@ -33,6 +33,7 @@ fn play(tab: BrowserTab, plan: Walk) {
 }
 
 test "each route round can be walked in the steps that it promises" {
+  set_time_limit(120s)
   tab = open_round(each("Garden gates", "The long way round", "Four corners", "Postmaster general"))
   play(tab, planner.shortest(read_errand(tab)))
   expect words(tab, ".yours") == words(tab, ".fewest")

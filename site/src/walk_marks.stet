@@ -1,6 +1,7 @@
 // What a route round draws on the map: the trail, the footpaths, the letters and the carrier.
 import ./camera { Point }
 import ./city { Address }
+import ./districts
 import ./drawing
 import ./errands { house_place, place_of }
 import ./fences { Footpath }
@@ -122,8 +123,11 @@ view Gate(path: Footpath, legs: [Leg]) {
   </g>
 }
 
+// The carrier stands on the street as it's drawn, which shows what side of a footpath they're on.
 view Carrier(house: Address) {
-  <g class="carrier" transform={standing_at(house_place(house))}>
+  bend = districts.around(house, survey.street_detail(viewport.eye).nearest())
+
+  <g class="carrier" transform={standing_at(camera.showing(bend.square()).middle())}>
     <circle class="halo" r="18"/>
     <circle class="face" cy="3" r="9"/>
     <path class="cap" d="M-9 0l-2-8q11-7 22 0l-2 5 6 3z"/>
