@@ -2,7 +2,7 @@
 
 @palette { color: #c2362b; gray: warm }
 
-:root { --font-heading: "Iowan Old Style", "Palatino Linotype", Palatino, Georgia, serif; }
+:root { --font-size: 0.9375rem; --font-heading: "Iowan Old Style", "Palatino Linotype", Palatino, Georgia, serif; }
 
 .game {
   --paper: light-dark(#fdf9ef, #1a1f3a);
@@ -27,6 +27,7 @@
   overflow-y: auto;
   background: var(--paper);
   box-shadow: 0 0 1.5rem #0003;
+  outline: none;
   z-index: 1;
 }
 
@@ -42,9 +43,9 @@
 
 @media (max-width: 50rem) {
   .game { grid-template-columns: 19rem 1fr; }
-  .desk { gap: 0.75rem; padding: 0.75rem 1rem; }
+  .desk { gap: 0.5rem; padding: 0.5rem 1rem; }
 }
 
 @media (max-width: 50rem) and (orientation: portrait) {
-  .game { grid-template: "map" min(100vw, 55dvh) "desk" minmax(0, 1fr) / 100%; height: 100dvh; }
+  .game { grid-template: "map" min(100vw + 3rem, 56dvh) "desk" minmax(0, 1fr) / 100%; height: 100dvh; }
 }

@@ -19,7 +19,7 @@ fn tap(pixel: Point) {
 view Page() {
   <main class="game" class.light={not game.is_night} class.dark={game.is_night}>
     // The key scrolls the desk back to its top for each new screen.
-    <div class="desk" key={game.screens_shown}>
+    <div id="desk" class="desk" tabindex="-1" key={game.screens_shown}>
       if game.play is not :off_duty { <Heading/> }
       match game.play {
         :off_duty => <Home/>

@@ -14,5 +14,10 @@ p { margin: 0; }
 .gap { font-size: 0.85rem; }
 .gap b { color: var(--post-red); }
 
+@media (max-width: 50rem) {
+  .doorstep { gap: 0.25rem; padding: 0.5rem 0.75rem; }
+  .remark, .gossip { font-size: 0.95rem; }
+}
+
 .door-mark circle { fill: none; stroke: var(--post-red); stroke-width: 4; vector-effect: non-scaling-stroke; }
 .door-mark path { fill: var(--post-red); }

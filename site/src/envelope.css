@@ -32,5 +32,8 @@ li { margin: 0; border: 1.5px solid var(--shade); border-radius: 0.3rem; color: 
 
 @media (max-width: 50rem) {
   .envelope { padding: 0.3rem 0.7rem 0.6rem; }
-  .address { font-size: 1.3rem; }
+  .recipient { font-size: 1rem; }
+  .address { font-size: 1.2rem; }
+  .postcode { display: flex; gap: 0.15rem; margin-top: 0.3rem; font-size: 0.8rem; }
+  li { flex: 0 1 2rem; }
 }

@@ -42,12 +42,14 @@ pub fn start(chosen: Round) {
   clear_route_marks()
   stroll.end()
   viewport.confine_to(chosen.square())
+  Window.focus("map")
 }
 
 pub fn leave() {
   @play = :off_duty
   @screens_shown += 1
   viewport.confine_to(whole_city.square())
+  Window.focus("desk")
 }
 
 pub fn knock(house: Address) {

@@ -7,7 +7,7 @@ pub fn the_map() -> Text { css(".map > svg") }
 // turned off, since every frame of one would have to be drawn.
 pub fn open_game() -> BrowserTab {
   tab = open_blank_tab()
-  tab.resize(384 + 880, 880)
+  tab.resize(384 + 880, 880 + 48)
   tab.set_reduced_motion(true)
   tab.visit("/")
   wait(100ms)

@@ -1,8 +1,6 @@
-.map { position: relative; min-width: 0; min-height: 0; overflow: hidden; background: var(--desk); }
+.map { display: grid; grid-template: minmax(0, 1fr) 3rem / 100%; min-width: 0; min-height: 0; overflow: hidden; background: var(--desk); }
 
 svg {
-  position: absolute;
-  inset: 0;
   width: 100%;
   height: 100%;
   cursor: pointer;
@@ -12,6 +10,17 @@ svg {
 }
 
 svg:focus:not(:focus-visible) { outline: none; }
+
+.controls {
+  position: relative;
+  display: flex;
+  align-items: center;
+  gap: 1.5rem;
+  padding: 0 8rem 0 1rem;
+  border-block: 1px solid var(--desk);
+  background: var(--paper);
+  font-size: 0.85rem;
+}
 
 .outskirts { fill: var(--desk); fill-rule: evenodd; fill-opacity: 0.82; }
 .limits { fill: none; stroke: var(--ink); stroke-width: 2; }

@@ -3,6 +3,7 @@ import extra/gestures
 import extra/zoomable/buttons
 
 import ./camera { Point, closest_span, showing }
+import ./city
 import ./scenery { Scenery }
 import ./viewport
 
@@ -35,6 +36,7 @@ pub view CityMap(children: view(), on.tap: Point) {
 
   <div class="map">
     <svg
+      id="map"
       tabindex="0"
       role="application"
       aria-label="Map. The arrow keys move, plus and minus zoom, and Enter taps the middle."
@@ -53,6 +55,17 @@ pub view CityMap(children: view(), on.tap: Point) {
         d="M{viewport.frame.middle().x} {viewport.frame.middle().y}m-14 0h28m-14-14v28"
       />
     </svg>
+    <Controls/>
+  </div>
+}
+
+// These are below the map, so that they never cover a house.
+view Controls() {
+  across = min(viewport.frame.width / viewport.scale, F64(city.width)).round().to_int_clamped()
+
+  <div class="controls">
+    <span><b>{across.with_commas()}</b> " houses across"</span>
+    <span class="muted wide-only">"Drag to pan, and scroll or pinch to zoom"</span>
     <buttons.Buttons
       can_zoom_in={viewport.eye.span > closest_span}
       can_zoom_out={viewport.eye != showing(viewport.bounds)}

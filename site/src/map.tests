@@ -1,6 +1,6 @@
 import test_tabs { BrowserTab, css, wait }
 
-import ./helpers { open_game, pieces, tap_cell, the_map }
+import ./helpers { open_game, pieces, tap_cell, the_map, words }
 
 with test_tabs
 
@@ -77,4 +77,13 @@ test "a double click flies into just one district" {
   tab.pointer_up()
   wait(1s)
   expect tab.texts(css(".sign .last"))[0] == "to 268,435,455"
+}
+
+test "quick presses of a zoom button add up" {
+  tab = open_game()
+  expect words(tab, ".controls b") == "65,536"
+  tab.set_reduced_motion(false)
+  for _ in 0..3 { tab.click("Zoom in") }
+  wait(2s)
+  expect words(tab, ".controls b") == "9,011"
 }

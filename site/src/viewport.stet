@@ -11,12 +11,13 @@ import ./survey
 
 pub var frame = Frame { width: 800.0, height: 800.0 }
 pub var eye = showing(whole_city.square())
+var destination = showing(whole_city.square())
 
 // The part of the city that the camera has to stay over.
 pub var bounds = whole_city.square()
 
 pub live scale = @eye.scale(@frame)
-pub live is_flying = fly_to.running
+pub live is_flying = fly.running
 
 // The level of the districts that have signs, and that a tap goes into.
 pub live sign_level = survey.district_detail(@eye).nearest()
@@ -31,7 +32,7 @@ pub live district = districts.around(
 pub live is_at_doors = @sign_level == 1
 
 task measure {
-  await page.watch_rect(".map", found => {
+  await page.watch_rect("#map", found => {
     if found is some(box) and box.width > 0.0 and box.height > 0.0 {
       @frame = Frame { width: box.width, height: box.height }
     }
@@ -46,20 +47,23 @@ pub fn house_under(pixel: Point) -> Address? { city.house_at(@eye.place_at(pixel
 
 pub fn prefers_stillness() -> Bool { Window.matches_media("(prefers-reduced-motion: reduce)") }
 
-pub action fly_to(square: Square) {
+action fly(to: Camera) {
   restart if running
 
-  flight = Flight(@eye, showing(square))
+  @destination = to
+  flight = Flight(@eye, to)
   if not prefers_stillness() {
     start = await Window.next_frame()
-    while @eye != showing(square) {
+    while @eye != to {
       now = await Window.next_frame()
       @eye = flight.at((now - start) / flight.milliseconds())
     }
   }
 
-  @eye = showing(square)
+  @eye = to
 }
+
+pub fn fly_to(square: Square) { fly(showing(square)) }
 
 pub fn confine_to(square: Square) {
   @bounds = square
@@ -86,15 +90,16 @@ pub fn reveal_neighbor(house: Address) {
 }
 
 pub fn follow(motion: Motion) {
-  fly_to.stop()
+  fly.stop()
   from = Point { x: motion.x - motion.dx, y: motion.y - motion.dy }
   @eye = @eye.dragged(from, Point { x: motion.x, y: motion.y }, motion.scale, @frame, @bounds)
 }
 
-// A factor of 0 goes all the way out.
+// A factor of 0 goes all the way out. Presses in quick succession add up.
 pub fn zoom(factor: F64) {
   if factor == 0.0 { return fly_to(@bounds) }
-  follow(Motion { x: @frame.middle().x, y: @frame.middle().y, scale: factor })
+  from = if @is_flying { @destination } else { @eye }
+  fly(from.dragged(@frame.middle(), @frame.middle(), factor, @frame, @bounds))
 }
 
 // An arrow key moves by less than one bend of the street, so that it can't skip over a house.
