@@ -72,16 +72,14 @@ view Street(level: Order, detail: survey.Detail) {
       <path class="street" d={path} stroke-width={23.0 * (1.0 + detail.blend)}/>
       if detail.blend == 0.0 { <path class="arrows" d={drawing.arrows(@cells)}/> }
     }
-    if level == 0 {
-      <Houses cells={@cells} opacity={detail.opacity_of(level)}/>
-    } else {
-      <Specks cells={@cells} opacity={detail.opacity_of(level)}/>
-    }
+    <g fill-opacity={detail.opacity_of(level)} stroke-opacity={detail.opacity_of(level)}>
+      if level == 0 { <Houses cells={@cells}/> } else { <Specks cells={@cells}/> }
+    </g>
   </g>
 }
 
-view Houses(cells: [Cell], opacity: F64) {
-  <g opacity={opacity}>
+view Houses(cells: [Cell]) {
+  <g>
     <path class="trees" d={stamps(cells, tree, house => house % 5 < 2)}/>
     <path class="shadow" d={stamps(cells, shadow, _ => true)}/>
     for build in Build.all {
@@ -96,8 +94,8 @@ view Houses(cells: [Cell], opacity: F64) {
   </g>
 }
 
-view Specks(cells: [Cell], opacity: F64) {
-  <g fill-opacity={opacity}>
+view Specks(cells: [Cell]) {
+  <g>
     <path class="red-specks" d={stamps(cells, red_specks, index => index % 5 != 0)}/>
     <path class="pale-specks" d={stamps(cells, pale_specks, index => index % 3 != 0)}/>
   </g>
