@@ -24,6 +24,8 @@ pub spec fn share_a_side(a: Plot, b: Plot) -> Bool { (a.x - b.x).abs() + (a.y - 
 pub fn plot_at(order: Order, index: Int) -> Plot {
   require 0 <= index < length(order)
   claim result.is_inside(order)
+  claim never panics except ["deep recursion"]
+  claim terminates
 
   if order == 0 { return Plot { x: 0, y: 0 } }
   half = width(order - 1)
@@ -54,6 +56,8 @@ fn quarters_in(index: Int, quarter: Int) -> Int {
 pub fn index_at(order: Order, plot: Plot) -> Int {
   require plot.is_inside(order)
   claim 0 <= result < length(order)
+  claim never panics except ["deep recursion"]
+  claim terminates
 
   if order == 0 { return 0 }
   half = width(order - 1)
