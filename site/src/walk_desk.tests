@@ -2,7 +2,7 @@ import test_tabs { BrowserTab, css, wait }
 
 import ./city
 import ./fences
-import ./helpers { number_in, open_round, pieces, tap_on, words }
+import ./helpers { number_in, open_round, pieces, tap_at, tap_on, the_map, words }
 import ./walk { Errand, Move }
 
 with test_tabs
@@ -97,4 +97,15 @@ test "letters are drawn on their houses, and footpaths on the hedge between thei
     place = "translate({65 + 25 * (from.x + to.x - 32)}.0 {65 + 25 * (from.y + to.y)}.0)"
     expect (tab.attribute(describe(errand, move), "transform") else "").starts_with(place)
   }
+}
+
+test "a tap on the corner of a large letter counts, and one on empty ground doesn't" {
+  tab = open_round("Garden gates")
+  tap_at(tab, 5.0, 5.0)
+  expect words(tab, ".yours") == "0"
+
+  errand = read_errand(tab)
+  (map, pin) = (tab.bounding_box(the_map()), tab.bounding_box(describe(errand, :to_letter(0))))
+  tap_at(tab, pin.x - map.x + 4.0, pin.y - map.y + 4.0)
+  expect words(tab, ".yours") == "{(errand.letters[0] - errand.start).abs()}"
 }

@@ -12,14 +12,15 @@ import ./survey
 import ./viewport
 import ./walk { Errand, Leg, Move, Walk }
 
-// A tap this many pixels from a marker still counts.
-const reach = 28.0
+// In pixels. A marker suits the size of the map from high up, and grows with the houses close by.
+live marker_width =
+  max(viewport.scale * 0.7, max(min(viewport.frame.width, viewport.frame.height) / 21.0, 26.0))
 
 pub fn tap(errand: Errand, pixel: Point) {
   distances =
     errand.moves().map(move => (move, viewport.pixel_of(place_of(errand, move)).distance_to(pixel)))
   (nearest, distance) = distances.min_by(pair => pair.1) else return
-  if distance <= reach { game.go(nearest) }
+  if distance <= @marker_width / 2.0 + 15.0 { game.go(nearest) }
 }
 
 pub fn describe(errand: Errand, move: Move) -> Text {
@@ -70,11 +71,10 @@ view Trail(legs: [Leg], kind: Literal) {
   <path class="trail {kind}" d={@path} transform={scenery.placement(@patch)}/>
 }
 
-// Markers are drawn 40 units wide, and are sized to suit the map.
+// Markers are drawn 40 units wide.
 fn standing_at(place: Point) -> Text {
   pixel = viewport.pixel_of(place)
-  width = max(viewport.scale * 0.7, min(viewport.frame.width, viewport.frame.height) / 21.0)
-  "translate({pixel.x.to_fixed(1)} {pixel.y.to_fixed(1)}) scale({max(width, 26.0) / 40.0})"
+  "translate({pixel.x.to_fixed(1)} {pixel.y.to_fixed(1)}) scale({@marker_width / 40.0})"
 }
 
 view Marker(errand: Errand, move: Move, children: view()) {
