@@ -33,6 +33,9 @@
 
 .desk > * { flex: none; }
 
+/* A live region has to stay on the page while it's empty, but shouldn't add a gap. */
+.desk > [aria-live]:not(:has(*)) { position: absolute; }
+
 @keyframes arrive { from { opacity: 0; translate: 0 0.5rem; } }
 
 /* A quarter has the same color on the map, on its sign and in a postcode. */

@@ -27,6 +27,7 @@ pub fn Point.plot(self) -> Plot {
 
 pub fn middle_of(plot: Plot) -> Point { Point { x: F64(plot.x) + 0.5, y: F64(plot.y) + 0.5 } }
 
+// Even a single house is shown with its neighbors.
 pub fn showing(square: Square) -> Camera {
   width = F64(square.width)
   Camera {

@@ -19,7 +19,7 @@ pub table story(round: Round) -> Str {
   :first_morning  => "The numbers rise by one from each door to the next. Tap the right house to deliver its letter."
   :old_town       => "The street visits a district's quarters in the order A, B, C, D. Tap the one that the postcode names, then the next inside it. Watch how the fold turns."
   :rainy_day      => "Rain has washed these numbers away. Find the neighbor on the envelope, knock, and ask."
-  :lights_out     => "It's too dark for signs, but a lantern marks where the street comes in, at quarter A. B and C repeat their district's fold, while A and D turn the other way."
+  :lights_out     => "It's too dark for signs, but a lantern marks where the street comes in, which is always in quarter A. Quarters B and C repeat their district's fold, while A and D turn the other way."
   :pen_pals       => "The whole city is yours. These two friends write every day, so listen to what the first one tells you."
   :garden_gates   => "Tap a red letter to walk there, or a wooden footpath to go to its nearer end and cross. Each door is one step, and so is a footpath."
   :long_way_round => "The thicker a hedge, the longer the walk round it. But not every footpath helps, and letters are delivered as you pass."

@@ -6,7 +6,7 @@ import ./envelope { Envelope }
 import ./fold_guide { FoldGuide }
 import ./game
 import ./round_parts { Result, Story }
-import ./search { Search, Visit }
+import ./search { Letter, Search, Visit }
 import ./signs { DistrictFrame, DoorNumber, Pinned, Signs }
 import ./viewport
 
@@ -31,21 +31,8 @@ pub view Marks(search: Search) {
 }
 
 pub view Panel(search: Search) {
-  known = known_district(search)
-
   if search.letter() is some(letter) {
-    <Envelope
-      letter={letter}
-      beat={search.beat}
-      known={search.beat.level - known.level}
-      choosing={search.beat.level - viewport.district.level}
-    />
-    <div class="row">
-      <span class="tally">
-        "Letter {search.delivered + 1} of {search.letters.size} · {mistakes(search)}"
-      </span>
-      <button class="small end" on.click={viewport.fly_to(known.square())}>"Back on track"</button>
-    </div>
+    <InHand search={search} letter={letter}/>
   } else {
     <Result stars={search.stars()}>
       "You delivered {search.delivered} letters, and knocked at {mistakes(search)}."
@@ -54,11 +41,10 @@ pub view Panel(search: Search) {
   <div aria-live="polite">
     if search.visit is some(visit) {
       <Doorstep house={visit.house} remark={remark(search, visit)}/>
-    } else {
-      <Story/>
     }
   </div>
   if search.letter() is none { return }
+  <Story/>
   if game.is_night {
     <FoldGuide district={search.beat} title="Across tonight's whole map"/>
   } else {
@@ -66,12 +52,32 @@ pub view Panel(search: Search) {
   }
 }
 
+view InHand(search: Search, letter: Letter) {
+  known = known_district(search, letter)
+  can_tell = not game.is_night or search.tried.any(house => viewport.district.has(house))
+  is_astray = can_tell and viewport.district != known and not viewport.is_flying
+
+  <Envelope
+    letter={letter}
+    beat={search.beat}
+    known={search.beat.level - known.level}
+    choosing={search.beat.level - viewport.district.level}
+  />
+  <div class="row">
+    <span class="tally">
+      "Letter {search.delivered + 1} of {search.letters.size} · {mistakes(search)}"
+    </span>
+    <button class="small end" class.primary={is_astray} on.click={viewport.fly_to(known.square())}>
+      "Back on track"
+    </button>
+  </div>
+}
+
 fn mistakes(search: Search) -> Text { search.wrong_doors.with_noun("wrong door", "wrong doors") }
 
 // The smallest district that the player knows has the number in it. By day the signs tell them,
 // and at night only the residents do.
-fn known_district(search: Search) -> District {
-  letter = search.letter() else return search.beat
+fn known_district(search: Search, letter: Letter) -> District {
   if game.is_night { return search.narrowed_to() }
   shared = viewport.district.widened_to(letter.written())
   if shared.level < search.beat.level { shared } else { search.beat }

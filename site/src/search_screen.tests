@@ -47,7 +47,8 @@ test "the postcode lights up on the right track, and a wrong turn can be taken b
 
   tap_cell(tab, 15 - plot.x % 16, plot.y % 16, 16)
   expect tab.count(css(".known")) == 1 and tab.count(css(".choosing:nth-child(3)")) == 1
-  tab.click("Back on track")
+  tab.click(css(".primary", text: "Back on track"))
+  expect tab.count(css(".primary")) == 0
   tap_cell(tab, plot.x % 16, plot.y % 16, 16)
   expect tab.count(css(".known")) == 2
 }

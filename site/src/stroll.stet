@@ -68,7 +68,7 @@ view Lookup() {
       "Visit any house"
       <input inputmode="numeric" placeholder="Your birthday, say: 19870423" value={edit @typed}/>
     </label>
-    <button class="primary">"Go"</button>
+    <button>"Go"</button>
     if @is_refused {
       <p class="danger" role="alert">"Houses have whole numbers from 0 to 4,294,967,295."</p>
     }

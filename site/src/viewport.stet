@@ -77,7 +77,7 @@ pub fn dive_toward(house: Address) {
 
 pub fn center_on(house: Address) {
   plot = city.plot_of(house)
-  fly_to(Square { x: plot.x - 2, y: plot.y - 2, width: 5 })
+  fly_to(Square { x: plot.x, y: plot.y, width: 1 })
 }
 
 // Moves over if the neighbor that a resident tells of is off the screen.
