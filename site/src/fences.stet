@@ -3,7 +3,8 @@
 // their types cover every one that the page shows.
 import ./city { Address, Side, doors_apart, is_beside, touch }
 
-// Two houses are far apart when their numbers differ by at least this much.
+// Two houses are far apart when their numbers differ by at least this much. The claims below
+// spell the number out, so that a slip here can't loosen them.
 pub const far_apart = 20
 
 // The resident of `house` says that `neighbor` lives over the back fence, on that `side`.

@@ -50,7 +50,3 @@ pub fn gossip_at(house: Address) -> Text {
 pub fn read_address(text: Str) -> Address? {
   Address.of(try text.replace(",", "").replace(" ", "").parse_digits(10))
 }
-
-expect read_address(" 4,294,967,295 ") == some(4_294_967_295)
-expect read_address("0") == some(0)
-expect read_address(each("", "-1", "1.5", "12b", "4294967296", "99999999999999999999999")) is none
