@@ -16,6 +16,8 @@ test "a round's best stars outlast a worse try, and a reload" {
   find(tab, 15 - number_in(words(tab, ".address")))
   deliver_all(tab)
   expect tab.count(css(".result .earned")) == 2
+  tab.click("Next round")
+  expect words(tab, "h1") == "The Old Town"
 
   tab.reload()
   expect tab.count(css(".rounds li:first-child .earned")) == 3 and tab.count(css(".earned")) == 3

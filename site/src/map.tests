@@ -87,3 +87,19 @@ test "quick presses of a zoom button add up" {
   wait(2s)
   expect words(tab, ".controls b") == "9,011"
 }
+
+// Where on the map a shape's top left corner is.
+fn corner(tab: BrowserTab, selector: Str) -> (F64, F64) {
+  (map, box) = (tab.bounding_box(the_map()), tab.bounding_box(css(selector)))
+  ((box.x - map.x).round(), (box.y - map.y).round())
+}
+
+// The last sixteen houses are drawn, 200 pixels wide, with the very last in the middle of the map.
+test "the houses and the quarters' colors are drawn where they belong" {
+  tab = open_game()
+  tab.click("Explore")
+  tab.click("The end of the street")
+  expect corner(tab, ".land.quarter-d") == (140.0, 340.0)
+  expect corner(tab, ".land.quarter-a") == (-260.0, 340.0)
+  expect corner(tab, ".doors") == (-260.0 + 78.0, 340.0 + 104.0)
+}

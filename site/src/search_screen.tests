@@ -85,4 +85,8 @@ test "at night, only a knock shows a number or lights the postcode" {
 test "at night, the lantern hangs where the street comes in" {
   tab = open_round("Lights out")
   expect tab.attribute(css(".lantern"), each("cx", "cy"))?.to_float()?.round() == some(800.0)
+
+  // The street comes into quarter D, which is in the north-east, at its north-west corner.
+  tap_cell(tab, 1, 0, 2)
+  expect tab.attribute(css(".lantern"), "cx") == "0" and tab.attribute(css(".lantern"), "cy") == "0"
 }

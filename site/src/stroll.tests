@@ -41,6 +41,7 @@ test "a number that isn't on the street is refused, until a good one is typed" {
   expect not tab.is_visible(role(:alert))
   expect words(tab, ".gossip").contains("to the south")
     and words(tab, ".gossip").contains("No. 58.")
+  expect tab.attribute(css(".door-mark path"), "transform") == "matrix(0 1 -1 0 0 0)"
 }
 
 test "the fold guide follows the district on the screen" {

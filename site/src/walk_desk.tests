@@ -96,6 +96,9 @@ test "letters are drawn on their houses, and footpaths on the hedge between thei
     (from, to) = (city.plot_of(a), city.plot_of(b))
     place = "translate({65 + 25 * (from.x + to.x - 32)}.0 {65 + 25 * (from.y + to.y)}.0)"
     expect (tab.attribute(describe(errand, move), "transform") else "").starts_with(place)
+    is_turned =
+      tab.count(css(`[aria-label="` + describe(errand, move) + `"] [transform="rotate(90)"]`)) == 1
+    expect is_turned == (from.y != to.y)
   }
 }
 
