@@ -72,17 +72,11 @@ pub fn index_at(order: Order, plot: Plot) -> Int {
   }
 }
 
-proof fn sizes_grow(order: Order) {
-  require order > 0
-  claim width(order) == 2 * width(order - 1) and length(order) == 4 * length(order - 1)
-}
-
 pub proof fn index_comes_back(order: Order, index: Int) {
   require 0 <= index < length(order)
   claim index_at(order, plot_at(order, index)) == index
 
   if order > 0 {
-    sizes_grow(order)
     quarter = length(order - 1)
     index_comes_back(order - 1, index - quarters_in(index, quarter) * quarter)
   }
@@ -93,7 +87,6 @@ pub proof fn plot_comes_back(order: Order, plot: Plot) {
   claim plot_at(order, index_at(order, plot)) == plot
 
   if order > 0 {
-    sizes_grow(order)
     half = width(order - 1)
     (x, y) = (plot.x, plot.y)
     match (x < half, y < half) {
@@ -109,10 +102,7 @@ proof fn ends_in_corners(order: Order) {
   claim plot_at(order, 0) == Plot { x: 0, y: 0 }
   claim plot_at(order, length(order) - 1) == Plot { x: width(order) - 1, y: 0 }
 
-  if order > 0 {
-    sizes_grow(order)
-    ends_in_corners(order - 1)
-  }
+  if order > 0 { ends_in_corners(order - 1) }
 }
 
 // A step either stays in one quarter, or goes from the end of one to the start of the next.
@@ -121,7 +111,6 @@ pub proof fn never_jumps(order: Order, index: Int) {
   claim share_a_side(plot_at(order, index), plot_at(order, index + 1))
 
   if order > 0 {
-    sizes_grow(order)
     quarter = length(order - 1)
     inner = index - quarters_in(index, quarter) * quarter
     if inner < quarter - 1 { never_jumps(order - 1, inner) } else { ends_in_corners(order - 1) }
