@@ -15,6 +15,7 @@ pub table Side | dx: Int | dy: Int {
 
 pub fn plot_of(address: Address) -> Plot {
   claim 0 <= result.x < width and 0 <= result.y < width
+  claim terminates
 
   hilbert.plot_at(max_order, address)
 }
@@ -23,6 +24,7 @@ pub fn plot_of(address: Address) -> Plot {
 pub fn house_at(plot: Plot) -> Address? {
   claim (result is not none) == (0 <= plot.x < width and 0 <= plot.y < width)
   claim if result is some(address) { plot_of(address) == plot }
+  claim terminates
 
   if not plot.is_inside(max_order) { return none }
   proof hilbert.plot_comes_back(max_order, plot)
@@ -44,6 +46,7 @@ pub spec fn is_beside(house: Address, side: Side, other: Address) -> Bool {
 // The house on one side of another, or none at the edge of the city.
 pub fn neighbor(house: Address, side: Side) -> Address? {
   claim every other: Address { (result == some(other)) == is_beside(house, side, other) }
+  claim terminates
 
   prove every other: Address { house_at(plot_of(other)) == some(other) } by { has_one_house(other) }
   plot = plot_of(house)

@@ -3,6 +3,10 @@
 // their types cover every one that the page shows.
 import ./city { Address, Side, doors_apart, is_beside, touch }
 
+// A claim says nothing about a call that panics or never ends. This line rules out the first, here
+// and in city and hilbert, and each `claim terminates` rules out the second.
+must not panic
+
 // Two houses are far apart when their numbers differ by at least this much. The claims below
 // spell the number out, so that a slip here can't loosen them.
 pub const far_apart = 20
@@ -24,6 +28,8 @@ pub fn back_fence(house: Address) -> Hint? {
   claim every other: Address {
     if touch(house, other) { (house - other).abs() <= gap_of(result) }
   }
+
+  claim terminates
 
   wider(
     wider(fence(house, :north), fence(house, :east)),
@@ -51,6 +57,7 @@ pub type Footpath { pub readonly low: Address, pub readonly high: Address }
 pub fn footpath(a: Address, b: Address) -> Footpath? {
   claim (result is not none) == (touch(a, b) and (a - b).abs() >= 20)
   claim if result is some(path) { path.low == min(a, b) and path.high == max(a, b) }
+  claim terminates
 
   (from, to) = (city.plot_of(a), city.plot_of(b))
   are_touching = (from.x - to.x).abs() + (from.y - to.y).abs() == 1

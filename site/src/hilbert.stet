@@ -26,6 +26,7 @@ pub fn plot_at(order: Order, index: Int) -> Plot {
   claim result.is_inside(order)
   claim never panics except ["deep recursion"]
   claim terminates
+  decreases order
 
   if order == 0 { return Plot { x: 0, y: 0 } }
   half = width(order - 1)
@@ -58,6 +59,7 @@ pub fn index_at(order: Order, plot: Plot) -> Int {
   claim 0 <= result < length(order)
   claim never panics except ["deep recursion"]
   claim terminates
+  decreases order
 
   if order == 0 { return 0 }
   half = width(order - 1)
