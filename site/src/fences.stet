@@ -20,14 +20,24 @@ pub type Hint {
   claim is_beside(@house, @side, @neighbor)
   claim (@house - @neighbor).abs() > 1
 
-pub fn Hint.gap(self) -> Int { doors_apart(@house, @neighbor) }
+pub fn Hint.gap(self) -> Int {
+  claim result == (@house - @neighbor).abs()
+
+  doors_apart(@house, @neighbor)
+}
 
 // Of a house's fences, the back one is that whose other side is farthest along the street.
 pub fn back_fence(house: Address) -> Hint? {
   claim if result is some(hint) { hint.house == house }
   claim every other: Address {
-    if touch(house, other) { (house - other).abs() <= gap_of(result) }
+    if touch(house, other) and (house - other).abs() > 1 {
+      result is some(hint) and (house - other).abs() <= (house - hint.neighbor).abs()
+    }
   }
+
+  // A resident with no hint says that the city ends there, and so it does, on two sides.
+  spec plot = city.plot_of(house)
+  claim if result is none { plot.x is 0 | 65_535 and plot.y is 0 | 65_535 }
 
   claim terminates
 
