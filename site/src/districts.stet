@@ -23,6 +23,8 @@ pub data District { level: Order, index: Int } where 0 <= index < hilbert.length
 pub const whole_city = District { level: max_order, index: 0 }
 
 pub fn around(address: Address, level: Order) -> District {
+  claim result.level == level and result.has(address)
+
   District { level, index: address / hilbert.length(level) }
 }
 
@@ -80,4 +82,23 @@ pub fn District.corner_of(self, quarter: Quarter) -> Corner {
 
 pub fn District.turns_clockwise(self) -> Bool {
   Int(@corner_of(:b)) == (Int(@corner_of(:a)) + 1) % 4
+}
+
+// The numbers on a district's sign are those of just the houses in its square.
+pub proof fn signs_are_true(district: District, house: Address) {
+  claim district.square().has(city.plot_of(house)) == (district.first() <= house <= district.last())
+
+  (order, own) = (max_order - district.level, around(house, district.level))
+  lies_in_its_district(house, district.level)
+  hilbert.index_comes_back(order, district.index)
+  hilbert.index_comes_back(order, own.index)
+}
+
+proof fn lies_in_its_district(house: Address, level: Order) {
+  claim around(house, level).square().has(city.plot_of(house))
+
+  if level > 0 {
+    lies_in_its_district(house, level - 1)
+    hilbert.blocks_follow_the_curve(max_order - level + 1, around(house, level - 1).index)
+  }
 }

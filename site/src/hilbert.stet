@@ -118,3 +118,17 @@ pub proof fn never_jumps(order: Order, index: Int) {
     if inner < quarter - 1 { never_jumps(order - 1, inner) } else { ends_in_corners(order - 1) }
   }
 }
+
+// Each four steps of the curve fill a block of two by two plots, and those blocks lie along the
+// next smaller curve.
+pub proof fn blocks_follow_the_curve(order: Order, index: Int) {
+  require order > 0 and 0 <= index < length(order)
+
+  spec plot = plot_at(order, index)
+  claim plot_at(order - 1, index / 4) == Plot { x: plot.x / 2, y: plot.y / 2 }
+
+  if order > 1 {
+    quarter = length(order - 1)
+    blocks_follow_the_curve(order - 1, index - quarters_in(index, quarter) * quarter)
+  }
+}
