@@ -3,6 +3,8 @@
 import ./city { Address }
 import ./hilbert { Order, Plot, max_order }
 
+must not panic
+
 // Quarters are lettered in the order that the street visits them.
 pub table Quarter | letter: Str {
   a               | "A"
@@ -11,7 +13,7 @@ pub table Quarter | letter: Str {
   d               | "D"
 }
 
-pub data Square { x: Int, y: Int, width: Int }
+pub data Square { x: Size, y: Size, width: Size }
 
 pub fn Square.has(self, plot: Plot) -> Bool {
   @x <= plot.x < @x + @width and @y <= plot.y < @y + @width
@@ -37,6 +39,8 @@ pub fn District.quarter(self) -> Quarter { Quarter.all[@index % 4] }
 
 pub fn District.part(self, quarter: Quarter) -> District {
   require @level > 0
+  claim result.level == @level - 1 and result.quarter() == quarter
+  claim result.first() == @first() + Int(quarter) * hilbert.length(@level - 1)
 
   District { level: @level - 1, index: 4 * @index + Int(quarter) }
 }
@@ -50,6 +54,10 @@ pub fn District.square(self) -> Square {
 
 // The smallest district that has both this one and the address in it.
 pub fn District.widened_to(self, address: Address) -> District {
+  claim result.level >= @level and result.has(@first()) and result.has(address)
+  claim every level in @level..result.level { not around(@first(), level).has(address) }
+  claim terminates
+
   for level in @level..max_order {
     wider = around(@first(), level)
     if wider.has(address) { return wider }
@@ -60,6 +68,17 @@ pub fn District.widened_to(self, address: Address) -> District {
 
 // The quarters to go into, one inside another, to get from this district to one of its houses.
 pub fn District.postcode(self, address: Address) -> List<Quarter> {
+  claim result.size == @level
+
+  // However far the player has followed it, the next letter names the quarter that has the house.
+  claim every reached: District {
+    if 0 < reached.level <= @level and reached.has(address) {
+      reached.part(result[@level - reached.level]).has(address)
+    }
+  }
+
+  claim terminates
+
   List.filled_by(@level, depth => around(address, @level - 1 - depth).quarter())
 }
 
@@ -71,6 +90,8 @@ pub table Corner | words: Str {
 }
 
 pub fn District.corner_of(self, quarter: Quarter) -> Corner {
+  require @level > 0
+
   (whole, part) = (@square(), @part(quarter).square())
   match (part.y == whole.y, part.x == whole.x) {
     (true, true) => :north_west
@@ -81,6 +102,8 @@ pub fn District.corner_of(self, quarter: Quarter) -> Corner {
 }
 
 pub fn District.turns_clockwise(self) -> Bool {
+  require @level > 0
+
   Int(@corner_of(:b)) == (Int(@corner_of(:a)) + 1) % 4
 }
 

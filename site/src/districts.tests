@@ -9,6 +9,12 @@ expect around(5, 0).widened_to(5) == around(5, 0)
 expect around(5, 0).widened_to(8) == first_sixteen
 expect around(5, 0).widened_to(4_000_000_000) == whole_city
 
+fn spelled(postcode: [Quarter]) -> Text { postcode.map(quarter => quarter.letter).join("") }
+
+// A postcode is the end of the address in base four, where this one is 1021 2112 0002 3102.
+expect spelled(whole_city.postcode(1_234_567_890)) == "BACBCBBCAAACDBAC"
+expect spelled(around(1_234_567_890, 6).postcode(1_234_567_890)) == "ACDBAC"
+
 test "a district's square has just the houses that its sign names" (
   address: Address,
   level: Order,
@@ -40,4 +46,18 @@ test "B and C repeat their district's fold, and A and D turn the other way" (add
       expect part.turns_clockwise() != district.turns_clockwise()
     }
   }
+}
+
+test "the street comes into a district at the very corner that quarter A is in" (address: Address) {
+  district = around(address, each(1..17))
+  Square { x, y, width } = district.square()
+  (east, south) = (x + width - 1, y + width - 1)
+  entrance = match district.corner_of(:a) {
+    :north_west => Plot { x, y }
+    :north_east => Plot { x: east, y }
+    :south_east => Plot { x: east, y: south }
+    :south_west => Plot { x, y: south }
+  }
+
+  expect city.plot_of(district.first()) == entrance
 }
