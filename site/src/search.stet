@@ -10,6 +10,9 @@ import ./hilbert { Plot }
 pub type Letter = plain(Address) | smudged(Hint)
 
 pub fn Letter.recipient(self) -> Address {
+  claim if self is :plain(house) { result == house }
+  claim if self is :smudged(hint) { city.is_beside(@written(), hint.side, result) }
+
   match self {
     :plain(house) => house
     :smudged(hint) => hint.neighbor
@@ -18,6 +21,8 @@ pub fn Letter.recipient(self) -> Address {
 
 // The number that can be read on the envelope.
 pub fn Letter.written(self) -> Address {
+  claim self == :plain(result) or self is :smudged(hint) and hint.house == result
+
   match self {
     :plain(house) => house
     :smudged(hint) => hint.house
@@ -37,19 +42,35 @@ pub type Search {
   pub readonly visit: Visit? = none,
 }
   claim 0 <= @delivered <= @letters.size
+  claim @wrong_doors >= 0
 
-pub fn Search.new(beat: District, take letters: List<Letter>) -> Search { Search { beat, letters } }
+pub fn Search.new(beat: District, take letters: List<Letter>) -> Search {
+  claim result.beat == beat and result.letters == old letters
+  claim result.delivered == 0 and result.wrong_doors == 0 and result.tried.is_empty()
+
+  Search { beat, letters }
+}
 
 // The letter in hand, or none once the bag is empty.
 pub fn Search.letter(self) -> Letter? { @letters.get(@delivered) }
 
 pub fn Search.knock(edit self, house: Address) {
-  spec is_right = old @letter() is some(held) and held.recipient() == house
-  spec is_wrong =
-    old @letter() is some(held) and held.recipient() != house and held.written() != house
+  spec in_hand = old @letters.get(@delivered)
+  spec is_right = in_hand is some(held) and held.recipient() == house
+  spec is_wrong = in_hand is some(held) and held.recipient() != house and held.written() != house
   claim @delivered == old @delivered + (if is_right { 1 } else { 0 })
   claim @wrong_doors
     == old @wrong_doors + (if is_wrong and not old @tried.has(house) { 1 } else { 0 })
+  claim @beat == old @beat and @letters == old @letters
+  claim if in_hand is not none {
+    every door: Address {
+      @tried.has(door) == (door == house or not is_right and (old @tried).has(door))
+    }
+  }
+
+  // It's the door that was knocked at that answers, and so gives the hint.
+  claim if in_hand is not none { @visit?.house == some(house) }
+  claim if is_right { @visit?.answer == some(Answer.thanks) }
 
   letter = @letter() else return
   if house == letter.recipient() {
@@ -74,12 +95,23 @@ pub fn Search.knock(edit self, house: Address) {
 
 // The smallest district that the letter's number shares with a door that has been tried.
 pub fn Search.narrowed_to(self) -> District {
+  claim if @tried.is_empty() { result == @beat }
+
+  // It never leads the player astray, or gives away more than a knock has earned.
+  claim if @letter() is some(held) and not @tried.is_empty() {
+    result.has(held.written()) and any door in @tried { result.has(door) }
+  }
+
   letter = @letter() else return @beat
   shared = @tried.map(house => districts.around(house, 0).widened_to(letter.written()))
   shared.min_by(district => district.level) else @beat
 }
 
 pub fn Search.stars(self) -> Int {
+  claim 1 <= result <= 3
+  claim (result == 3) == (@wrong_doors == 0)
+  claim (result >= 2) == (@wrong_doors <= 3)
+
   match @wrong_doors {
     0 => 3
     1..=3 => 2
@@ -91,8 +123,15 @@ pub fn Search.stars(self) -> Int {
 // back fence.
 pub type Mail = plain | smudged | pen_pals
 
+// A tap off the beat is ignored, so a round with a door out there could never be finished.
+spec fn is_on_beat(letter: Letter, beat: District) -> Bool {
+  beat.has(letter.written()) and beat.has(letter.recipient())
+}
+
 pub fn deal(beat: District, bag: [Mail], seed: Int) -> Search {
   require beat.level >= 2 and bag.size <= 4
+  claim result.beat == beat and result.letters.size >= bag.size
+  claim every letter in result.letters { is_on_beat(letter, beat) }
 
   var rng = random.new(seed), letters = List<Letter>()
   quarters = rng.sample(Quarter.all, 4)
@@ -113,6 +152,8 @@ fn share_a_door(a: Letter, b: Letter) -> Bool {
 }
 
 fn draw(mail: Mail, beat: District, quarter: Quarter, edit rng: Rng) -> List<Letter> {
+  claim result.size > 0 and every letter in result { is_on_beat(letter, beat) }
+
   match mail {
     :plain => [:plain(rng.between(beat.part(quarter).first(), beat.part(quarter).last()))]
     :smudged => [:smudged(wide_fence(beat, edit rng))]
@@ -126,12 +167,15 @@ fn draw(mail: Mail, beat: District, quarter: Quarter, edit rng: Rng) -> List<Let
 // A back fence in the beat with at least a quarter of the beat's street between its two sides.
 // These are common along the two lines that divide the beat into quarters.
 fn wide_fence(beat: District, edit rng: Rng) -> Hint {
+  claim beat.has(result.house) and beat.has(result.neighbor)
+
   square = beat.square()
   loop {
     (along, across) = (rng.below(square.width), square.width / 2 - rng.below(2))
     (x, y) = if rng.chance(0.5) { (along, across) } else { (across, along) }
     house =
       city.house_at(Plot { x: square.x + x, y: square.y + y }) else panic("a beat is in the city")
+    proof districts.signs_are_true(beat, house)
     hint = fences.back_fence(house) else continue
     if beat.has(hint.neighbor) and hint.gap() >= hilbert.length(beat.level - 1) { return hint }
   }
