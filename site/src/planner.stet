@@ -9,6 +9,9 @@ data Option { steps: Int, after: Int, move: Move }
 fn is_shorter(a: Option, b: Option) -> Bool { a.steps < b.steps }
 
 pub fn shortest(errand: Errand) -> Walk {
+  // That no other walk is shorter is only tested.
+  claim result.errand == errand and result.is_done()
+
   var settled = List<Walk>(), seen = Set<(Address, List<Address>)>(), options = Heap<Option>()
   var current = Walk(errand)
   while not current.is_done() {
