@@ -1,6 +1,6 @@
 import test_tabs { BrowserTab, css, role }
 
-import ./helpers { open_game, tap_cell, words }
+import ./helpers { number_in, open_game, tap_cell, tap_on, words }
 
 with test_tabs
 
@@ -27,10 +27,26 @@ test "the neighbor that a resident names is the one who answers next door" {
   expect gossip.contains("to the east, is {words(tab, ".doorstep strong")} at No. 3,937,053,354.")
 }
 
+test "on every side, the arrow leads from the ringed house to the neighbor in the hint" {
+  tab = open_stroll()
+  for (house, side, neighbor) in [
+    (58, "north", 5), (1, "east", 14), (5, "south", 58), (13, "west", 2),
+  ] {
+    go_to(tab, "{house}")
+    expect words(tab, ".gossip").contains("to the {side},")
+      and number_in(words(tab, ".gossip")) == neighbor
+    tap_on(tab, css(".door-mark circle"))
+    expect words(tab, ".doorstep .muted") == "No. {house}"
+    tap_on(tab, css(".door-mark path"))
+    expect words(tab, ".doorstep .muted") == "No. {neighbor}"
+  }
+}
+
 test "the house in the corner has no neighbor to tell of" {
   tab = open_stroll()
   tab.click("The quiet corner")
   expect words(tab, ".gossip") == "“Nobody lives over my back fence. The city ends there.”"
+  expect tab.count(css(".door-mark circle")) == 1 and tab.count(css(".door-mark path")) == 0
 }
 
 test "a number that isn't on the street is refused, until a good one is typed" {
