@@ -1,7 +1,7 @@
 import test_tabs { BrowserTab, css }
 
 import ./city
-import ./helpers { find, number_in, open_round, tap_cell, tap_door, words }
+import ./helpers { find, number_in, open_game, open_round, tap_cell, tap_door, tap_on, words }
 
 with test_tabs
 
@@ -89,4 +89,116 @@ test "at night, the lantern hangs where the street comes in" {
   // The street comes into quarter D, which is in the north-east, at its north-west corner.
   tap_cell(tab, 1, 0, 2)
   expect tab.attribute(css(".lantern"), "cx") == "0" and tab.attribute(css(".lantern"), "cy") == "0"
+}
+
+test "just two rounds are played in the dark, and those have no signs or numbers" {
+  set_time_limit(120s)
+  tab = open_game()
+  var dark = List<Text>()
+  for title in tab.texts(css(".rounds strong")) {
+    tab.click(css(".rounds strong", text: title))
+    is_dark = tab.count(css("main.dark")) == 1
+    if is_dark { dark.push(title) }
+    expect (tab.count(css(".lantern")) == 1) == is_dark
+    if tab.count(css(".envelope")) == 1 {
+      expect (tab.count(css(".sign, .door-number")) == 0) == is_dark
+    }
+
+    tab.click("All rounds")
+    expect tab.count(css("main.dark")) == 0
+  }
+
+  expect dark == ["Lights out", "Dead of night"]
+}
+
+// A district's corners, clockwise from the north-west, as a column and a row.
+const corners = [(0, 0), (1, 0), (1, 1), (0, 1)]
+
+// How the street goes round a district: the corner that it comes in at, and 1 if it then turns
+// clockwise or else -1. This is what a player is taught, and uses none of the game's code.
+data Fold { entrance: Int, turn: Int }
+
+fn Fold.corner_of(self, letter: u8) -> (Int, Int) {
+  corners[(@entrance + @turn * Int(letter - 'A')).floor_mod(4)]
+}
+
+fn Fold.inside(self, letter: u8) -> Fold {
+  match letter {
+    'A' => Fold { entrance: @entrance, turn: -@turn }
+    'D' => Fold { entrance: @entrance + 2, turn: -@turn }
+    else => self
+  }
+}
+
+fn lantern_corner(tab: BrowserTab) -> (Int, Int) {
+  (x, y) = (tab.attribute(css(".lantern"), "cx"), tab.attribute(css(".lantern"), "cy"))
+  (if x == "0" { 0 } else { 1 }, if y == "0" { 0 } else { 1 })
+}
+
+// Knocks at the door that the envelope's postcode leads to, without looking at its number.
+fn follow_postcode(tab: BrowserTab) {
+  tab.press_in(helpers.the_map(), "0")
+  postcode = tab.texts(css(".postcode li")).map(letter => letter[0])
+  var fold = Fold {
+    entrance: corners.find(lantern_corner(tab)) else panic("it's a corner"),
+    turn: if words(tab, ".fold span").contains("counterclockwise") { -1 } else { 1 },
+  }
+
+  for letter in postcode[..postcode.size - 2] {
+    (column, row) = fold.corner_of(letter)
+    tap_cell(tab, column, row, 2)
+    fold = fold.inside(letter)
+    expect lantern_corner(tab) == fold.corner_of('A') and tab.count(css(".sign")) == 0
+  }
+
+  // The last two letters pick one of the sixteen houses that are now in view.
+  (block, door) = (postcode[postcode.size - 2], postcode[postcode.size - 1])
+  (outer, inner) = (fold.corner_of(block), fold.inside(block).corner_of(door))
+  tap_cell(tab, 2 * outer.0 + inner.0, 2 * outer.1 + inner.1, 4)
+}
+
+test "Lights out can be played by the postcode and the fold alone" {
+  tab = open_round("Lights out")
+  for _ in 0..3 { follow_postcode(tab) }
+  expect words(tab, ".result p") == "You delivered 3 letters, and knocked at 0 wrong doors."
+}
+
+test "Dead of night can be played by the postcode, the fold and a neighbor's arrow" {
+  set_time_limit(120s)
+  tab = open_round("Dead of night")
+  for _ in 0..3 {
+    expect tab.count(css(".smudge")) == 0 and tab.count(css(".postcode li")) == 6
+    follow_postcode(tab)
+    expect words(tab, ".tally") == "Letter 2 of 2 · 0 wrong doors"
+      and tab.count(css(".smudge")) == 1
+
+    follow_postcode(tab)
+    expect words(tab, ".remark") == "“That's for my neighbor.”" and tab.count(css(".known")) == 6
+    (recipient, house) = (words(tab, ".recipient"), number_in(words(tab, ".gossip")))
+    numbers = tab.texts(css(".door-number")).map(text => number_in(text))
+    expect numbers.has(wanted(tab)) and not numbers.has(house)
+
+    tap_on(tab, css(".door-mark path"))
+    expect words(tab, ".doorstep strong") == recipient
+      and number_in(words(tab, ".doorstep .muted")) == house
+    expect words(tab, ".result p") == "You delivered 2 letters, and knocked at 0 wrong doors."
+    tab.click("New letters")
+  }
+}
+
+test "a wrong door at dead of night tells how much of the postcode is right, and the way back" {
+  tab = open_round("Dead of night")
+
+  // This house's postcode differs from the letter's only in the fourth place.
+  house = wanted(tab) ^ 16
+  plot = city.plot_of(house)
+  for across in [64, 32, 16, 8, 4] { tap_cell(tab, plot.x % across, plot.y % across, across) }
+  postcode = [1024, 256, 64, 16, 4, 1].map(size => "{Char("ABCD"[house / size % 4])}").join(" ")
+  expect words(tab, ".remark") == "“Not for me, sorry. My postcode is {postcode}.”"
+  expect tab.count(css(".known")) == 3
+
+  tab.click(css(".primary", text: "Back on track"))
+  right = city.plot_of(wanted(tab))
+  for across in [8, 4] { tap_cell(tab, right.x % across, right.y % across, across) }
+  expect words(tab, ".tally") == "Letter 2 of 2 · 1 wrong door"
 }
