@@ -1,3 +1,7 @@
+import ./city { Address }
+import ./districts
+import ./hilbert { Order }
+
 const views = [
   Camera { x: 32_768.0, y: 32_768.0, span: 72_000.0 },
   Camera { x: 32_768.0, y: 32_768.0, span: 17.6 },
@@ -18,3 +22,11 @@ test "a flight leaves and lands without a jump" {
 
 // To cross the city, the camera climbs until it can see all of it.
 expect Flight(views[2], views[3]).at(0.5).span > 65_536.0
+
+// The page panics if there's no house in the middle of the map.
+test "a flight stays over the city" (from: (Address, Order), to: (Address, Order), moment: u8) {
+  start = camera.showing(districts.around(from.0, from.1).square())
+  end = camera.showing(districts.around(to.0, to.1).square())
+  above = Flight(start, end).at(F64(moment) / 255.0)
+  expect city.house_at(above.middle().plot()) is not none and above.span >= camera.closest_span
+}
