@@ -77,6 +77,8 @@ pub fn go(move: Move) {
 action animate_stride(steps: Int) {
   restart if running
 
+  // This may have cut short an earlier stride.
+  @stride = 1.0
   if viewport.prefers_stillness() { return }
   milliseconds = min(100.0 + 45.0 * F64(steps), 1200.0)
   @stride = 0.0

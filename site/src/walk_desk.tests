@@ -1,6 +1,6 @@
 import test_tabs { BrowserTab, css, wait }
 
-import ./city
+import ./city { Address }
 import ./fences
 import ./helpers { number_in, open_round, pieces, tap_at, tap_on, the_map, words }
 import ./walk { Errand, Move }
@@ -57,10 +57,15 @@ test "a walk by the street alone is counted, and can be compared with the shorte
 
   tab.click("Show the shortest")
   expect pieces(tab, ".trail.answer") > 0 and tab.count(css(".gate.used")) >= 1
+  tab.click("Show mine")
+  expect tab.count(css(".answer")) == 0 and tab.count(css(".gate.used")) == 0
+  tab.click("Show the shortest")
   tab.click("Start over")
   expect words(tab, ".yours") == "0"
     and tab.count(css(".answer")) == 0
     and read_errand(tab) == errand
+  tab.click("All rounds")
+  expect tab.count(css(".rounds li:nth-child(9) .earned")) == 1 and tab.count(css(".earned")) == 1
 }
 
 test "a footpath costs what its preview says, and can be undone in mid-stride" {
@@ -111,4 +116,79 @@ test "a tap on the corner of a large letter counts, and one on empty ground does
   (map, pin) = (tab.bounding_box(the_map()), tab.bounding_box(describe(errand, :to_letter(0))))
   tap_at(tab, pin.x - map.x + 4.0, pin.y - map.y + 4.0)
   expect words(tab, ".yours") == "{(errand.letters[0] - errand.start).abs()}"
+}
+
+// Where a house of The long way round is on the map.
+fn place_of_house(house: Address) -> Text {
+  plot = city.plot_of(house)
+  "translate({65 + 50 * (plot.x - 16)}.0 {65 + 50 * plot.y}.0)"
+}
+
+fn carrier_is_at(tab: BrowserTab, house: Address) -> Bool {
+  (tab.attribute(css(".carrier"), "transform") else "").starts_with(place_of_house(house))
+}
+
+// A plain model of a move: each house that it steps to, in order.
+fn doors_passed(errand: Errand, from: Address, move: Move) -> List<Address> {
+  stops: List<Address> = match move {
+    :to_letter(at) => [errand.letters[at]]
+    :over_path(at) =>
+      [errand.paths[at].low, errand.paths[at].high].sorted_by(end => (end - from).abs())
+  }
+
+  var doors = List<Address>(), here = from
+  while here != stops[0] {
+    here += if here < stops[0] { 1 } else { -1 }
+    doors.push(here)
+  }
+
+  doors + stops[1..]
+}
+
+fn expect_to_show(tab: BrowserTab, errand: Errand, doors: [Address]) {
+  here = doors.last() else errand.start
+  expect number_in(words(tab, ".yours")) == doors.size
+  expect number_in(words(tab, ".position")) == here and carrier_is_at(tab, here)
+  tags = List.filled_by(errand.letters.size, at => if doors.has(errand.letters[at]) {
+    "✓"
+  } else {
+    "{at + 1}"
+  })
+
+  expect tab.texts(css(".bag .tag")) == tags and tab.texts(css(".pin text")) == tags
+  expect (pieces(tab, ".trail.walked") > 0) == (doors.size > 0)
+}
+
+test "the desk and the map follow each move, and each undo takes back just one" {
+  set_time_limit(120s)
+  tab = open_round("The long way round")
+  errand = read_errand(tab)
+  expect tab.texts(css(".bag .tag + span")) == errand.letters.map(residents.name_at)
+
+  // The nearest letter goes first, so that the walk isn't finished by accident.
+  nearest = try [0, 1, 2, 3].min_by(at => (errand.letters[at] - errand.start).abs())
+  var doors = List<Address>(), earlier = List<List<Address>>()
+  for move in [Move.to_letter(nearest), :over_path(1), :over_path(1)] {
+    earlier.push(doors)
+    doors.append(doors_passed(errand, doors.last() else errand.start, move))
+    tap_on(tab, describe(errand, move))
+    expect_to_show(tab, errand, doors)
+  }
+
+  for before in reverse earlier {
+    tab.click("Undo")
+    expect_to_show(tab, errand, before)
+  }
+}
+
+test "the carrier isn't left behind if motion is turned off in mid-stride" {
+  tab = open_round("The long way round")
+  tab.focus(describe(read_errand(tab), :over_path(0)))
+  tab.set_reduced_motion(false)
+  tab.press("enter")
+  wait(50ms)
+  tab.set_reduced_motion(true)
+  tab.press("enter")
+  wait(2s)
+  expect carrier_is_at(tab, number_in(words(tab, ".position")))
 }
