@@ -1,6 +1,6 @@
 import test_tabs { BrowserTab, css }
 
-import ./helpers { find, number_in, open_game, words }
+import ./helpers { find, number_in, open_game, open_round, the_map, words }
 
 with test_tabs
 
@@ -37,4 +37,47 @@ test "a knock between rounds is answered" {
   tab = open_game()
   find(tab, 1_234_567_890)
   expect words(tab, ".doorstep .muted") == "No. 1,234,567,890"
+}
+
+test "four wrong doors earn one star, and that's what is saved" {
+  tab = open_game()
+  tab.click("Start round 1")
+  for ahead in 1..=4 { find(tab, (number_in(words(tab, ".address")) + ahead) % 16) }
+  deliver_all(tab)
+  expect tab.count(css(".result .earned")) == 1
+  tab.reload()
+  expect tab.name_of(css(".rounds li:first-child .stars")) == "1 of 3 stars"
+}
+
+test "two tabs that play at the same time keep each other's stars" {
+  set_time_limit(120s)
+  (first, second) = (open_round("First morning"), open_round("First morning"))
+  find(second, 15 - number_in(words(second, ".address")))
+  deliver_all(first)
+  first.click("Next round")
+  while first.count(css(".envelope")) > 0 {
+    first.press_in(the_map(), "0")
+    find(first, number_in(words(first, ".address")))
+  }
+
+  deliver_all(second)
+  expect second.count(css(".result .earned")) == 2
+  second.reload()
+  expect [1, 2, 3].map(row => second.count(css(".rounds li:nth-child({row}) .earned"))) == [3, 3, 0]
+}
+
+test "a round can be finished even if its stars can't be saved" {
+  tab = open_game()
+  tab.set_storage_full(true)
+  tab.click("Start round 1")
+  for _ in 0..3 { find(tab, number_in(words(tab, ".address"))) }
+  expect tab.count(css(".result .earned")) == 3
+}
+
+test "a round has new letters each time" {
+  tab = open_round("Pen pals")
+  address = words(tab, ".address")
+  tab.click("All rounds")
+  tab.click(css(".rounds strong", text: "Pen pals"))
+  expect words(tab, ".address") != address
 }

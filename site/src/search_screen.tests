@@ -1,7 +1,9 @@
 import test_tabs { BrowserTab, css }
 
 import ./city
-import ./helpers { find, number_in, open_game, open_round, tap_cell, tap_door, tap_on, words }
+import ./helpers {
+  find, number_in, open_game, open_round, tap_cell, tap_door, tap_on, the_map, words,
+}
 
 with test_tabs
 
@@ -137,7 +139,7 @@ fn lantern_corner(tab: BrowserTab) -> (Int, Int) {
 
 // Knocks at the door that the envelope's postcode leads to, without looking at its number.
 fn follow_postcode(tab: BrowserTab) {
-  tab.press_in(helpers.the_map(), "0")
+  tab.press_in(the_map(), "0")
   postcode = tab.texts(css(".postcode li")).map(letter => letter[0])
   var fold = Fold {
     entrance: corners.find(lantern_corner(tab)) else panic("it's a corner"),
