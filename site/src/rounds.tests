@@ -1,3 +1,4 @@
+import ./city
 import ./errands
 import ./planner
 
@@ -17,3 +18,23 @@ test "every round can be dealt and finished" {
     }
   }
 }
+
+test "a route round's markers can all be tapped, and its best walk needs footpaths" (seed: u32) {
+  for round in Round.all {
+    :route(square, letters, paths) = round.plan() else continue
+    errand = errands.deal(square, letters, paths, seed)
+    expect (errand.letters.size, errand.paths.size) == (letters, paths)
+    houses = errand.letters + errand.paths.flat_map(path => [path.low, path.high]) + [errand.start]
+    expect houses.all(house => round.square().has(city.plot_of(house)))
+
+    places = errand.moves().map(move => errands.place_of(errand, move))
+    for at, place in places {
+      expect places[..at].all(other => 8.0 * other.distance_to(place) >= F64(square.width))
+    }
+
+    expect planner.shortest(errand).legs.count(leg => leg.has_footpath()) >= 2
+  }
+}
+
+// Each round leads to the next, and the last to none.
+expect Round.all.map(round => round.next()?.number() else 0) == [2, 3, 4, 5, 6, 7, 8, 9, 10, 0]
