@@ -1,6 +1,6 @@
 import test_tabs { BrowserTab, css, wait }
 
-import ./helpers { open_game, pieces, tap_cell, the_map, words }
+import ./helpers { number_in, open_game, pieces, tap_cell, the_map, words }
 
 with test_tabs
 
@@ -54,6 +54,14 @@ test "a touch that's canceled does nothing, and a pinch then zooms" {
   tab.finger_down(the_map(), 140.0, 140.0, finger: 2)
   tab.finger_move(the_map(), 240.0, 240.0, finger: 2)
   expect tab.texts(css(".sign .last"))[0] == "to 268,435,455"
+}
+
+test "the wheel zooms in, and back out" {
+  tab = open_game()
+  tab.scroll_by(the_map(), 0.0, -300.0)
+  expect number_in(words(tab, ".controls b")) < 65_536
+  tab.scroll_by(the_map(), 0.0, 300.0)
+  expect first_sign_place(tab) == "translate(240.0 240.0)"
 }
 
 test "the keys pan, go into a district and come back out" {

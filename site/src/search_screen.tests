@@ -64,6 +64,17 @@ test "a smudged letter is delivered by asking its neighbor" {
   expect words(tab, ".tally") == "Letter 2 of 2 · 0 wrong doors"
 }
 
+test "a citywide postcode shows all sixteen letters, each in its quarter's color" {
+  tab = open_round("Pen pals")
+  house = wanted(tab)
+  letters = List.filled_by(16, depth => "{Char("ABCD"[(house >> (30 - 2 * depth)) % 4])}")
+  expect tab.texts(css(".postcode li")) == letters
+  for letter in ["A", "B", "C", "D"] {
+    expect tab.texts(css(".postcode .quarter-{letter.lower_ascii()}"))
+      == letters.filter(other => other == letter)
+  }
+}
+
 test "the first pen pal points the way to the second" {
   tab = open_round("Pen pals")
   find(tab, wanted(tab))

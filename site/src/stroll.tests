@@ -68,4 +68,10 @@ test "the fold guide follows the district on the screen" {
   expect words(tab, ".fold span")
     == "The street comes in at the south-east, and goes round clockwise."
   expect tab.attribute(css(".fold polyline"), "points") == "75,75 25,75 25,25 75,25"
+  for (letter, x, y) in [
+    ("A", "75", "80"), ("B", "25", "80"), ("C", "25", "30"), ("D", "75", "30"),
+  ] {
+    label = css(".fold text", text: letter)
+    expect tab.attribute(label, "x") == x and tab.attribute(label, "y") == y
+  }
 }
