@@ -110,6 +110,7 @@ pub fn District.turns_clockwise(self) -> Bool {
 // The numbers on a district's sign are those of just the houses in its square.
 pub proof fn signs_are_true(district: District, house: Address) {
   claim district.square().has(city.plot_of(house)) == (district.first() <= house <= district.last())
+  claim district.square().has(city.plot_of(house)) == district.has(house)
 
   (order, own) = (max_order - district.level, around(house, district.level))
   lies_in_its_district(house, district.level)
