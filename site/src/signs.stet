@@ -1,5 +1,6 @@
 // The writing on the map: a sign for each district or, from close by, a number for each door.
 import ./districts { District }
+import ./hilbert
 import ./survey
 import ./viewport
 import ./city
@@ -37,8 +38,10 @@ fn ems(digits: Str) -> F64 { F64(digits.size) * 0.53 + 1.0 }
 view Sign(district: District) {
   quarter = district.quarter()
   last = "to {district.last().with_commas()}"
-  width = 15.0 * ems(last)
-  size = (min(viewport.frame.width, viewport.frame.height) / 600.0).clamp(0.75, 1.1)
+  (width, height) = (15.0 * ems(last), 80.0)
+  readable = (min(viewport.frame.width, viewport.frame.height) / 600.0).clamp(0.75, 1.1)
+  room = 0.95 * F64(hilbert.width(district.level)) * viewport.scale
+  size = min(readable, room / max(width, height))
 
   <g class="sign quarter-{quarter.name}" transform="scale({size})">
     <rect x={-width / 2.0} y="-20" width={width} height="60" rx="7"/>
@@ -51,7 +54,9 @@ view Sign(district: District) {
 
 pub view DoorNumber(house: Int) {
   digits = house.with_commas()
-  size = min(viewport.scale * 0.9 / ems(digits), 17.0)
+
+  // The plate has to fit across its plot, and between the house and the plot's southern edge.
+  size = min(viewport.scale * min(0.9 / ems(digits), 0.2), 17.0)
 
   <g class="door-number" transform="translate(0 {viewport.scale * 0.21}) scale({size / 15.0})">
     <rect x={-7.5 * ems(digits)} width={15.0 * ems(digits)} height="20" rx="4"/>
