@@ -75,3 +75,12 @@ test "the fold guide follows the district on the screen" {
     expect tab.attribute(label, "x") == x and tab.attribute(label, "y") == y
   }
 }
+
+// A click fails if something else is drawn over its target.
+test "on a phone, an arrow to the north isn't hidden" {
+  tab = open_stroll()
+  tab.resize(375, 560)
+  go_to(tab, "13994")
+  tab.click(css(".door-mark path"))
+  expect words(tab, ".doorstep .muted") == "No. 2,389"
+}
