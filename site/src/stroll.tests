@@ -1,4 +1,4 @@
-import test_tabs { BrowserTab, css, role }
+import test_tabs { BoundingBox, BrowserTab, css, role }
 
 import ./helpers { number_in, open_game, tap_cell, tap_on, words }
 
@@ -83,4 +83,22 @@ test "on a phone, an arrow to the north isn't hidden" {
   go_to(tab, "13994")
   tab.click(css(".door-mark path"))
   expect words(tab, ".doorstep .muted") == "No. 2,389"
+}
+
+test "on any screen and every side, nothing covers the arrow, and it leaves the numbers clear" {
+  set_time_limit(120s)
+  tab = open_stroll()
+  (width, height) = each((320, 480), (667, 280), (1280, 800))
+  tab.resize(width, height)
+  for (house, neighbor) in [(58, 5), (1, 14), (5, 58), (13, 2)] {
+    go_to(tab, "{house}")
+    arrow = tab.bounding_box(css(".door-mark path"))
+    for plate in tab.bounding_boxes(css(".door-number")) {
+      midline = BoundingBox { ..plate, y: plate.y + plate.height / 2.0, height: 1.0 }
+      expect not arrow.overlaps(midline)
+    }
+
+    tab.click(css(".door-mark path"))
+    expect words(tab, ".doorstep .muted") == "No. {neighbor}"
+  }
 }
