@@ -26,15 +26,24 @@ pub view Doorstep(house: Address, remark: Str = "") {
   </section>
 }
 
-// Rings the house, and draws an arrow over its back fence.
-pub view DoorMark(house: Address) {
+// Rings the house, if there is one, and draws an arrow over its back fence. Its children are the
+// writing on the map, which goes over the ring and under the arrow.
+pub view DoorMark(house: Address?, children: view()) {
+  if house is some(door) {
+    <OnHouse house={door}><circle r={max(41.0, 700.0 / viewport.scale)}/></OnHouse>
+  }
+  children()
+  if house is some(door) and fences.back_fence(door) is some(hint) {
+    (dx, dy) = (hint.side.dx, hint.side.dy)
+    <OnHouse house={door}>
+      <path d="M42-4h6v-7l14 11-14 11v-7h-6z" transform="matrix({dx} {dy} {-dy} {dx} 0 0)"/>
+    </OnHouse>
+  }
+}
+
+// In here, a plot is 100 units wide.
+view OnHouse(house: Address, children: view()) {
   <Pinned district={districts.around(house, 0)}>
-    <g class="door-mark" transform="scale({viewport.scale / 100.0})">
-      <circle r={max(41.0, 700.0 / viewport.scale)}/>
-      if fences.back_fence(house) is some(hint) {
-        (dx, dy) = (hint.side.dx, hint.side.dy)
-        <path d="M41-4h17v-7l15 11-15 11v-7h-17z" transform="matrix({dx} {dy} {-dy} {dx} 0 0)"/>
-      }
-    </g>
+    <g class="door-mark" transform="scale({viewport.scale / 100.0})">children()</g>
   </Pinned>
 }

@@ -19,15 +19,16 @@ pub fn tap(search: Search, pixel: Point) {
 }
 
 pub view Marks(search: Search) {
-  if search.visit is some(visit) { <DoorMark house={visit.house}/> }
   <DistrictFrame is_night={game.is_night}/>
-  if not game.is_night {
-    <Signs/>
-  } else if viewport.is_at_doors {
-    for house in search.tried {
-      <Pinned district={districts.around(house, 0)}><DoorNumber house={house}/></Pinned>
+  <DoorMark house={search.visit?.house}>
+    if not game.is_night {
+      <Signs/>
+    } else if viewport.is_at_doors {
+      for house in search.tried {
+        <Pinned district={districts.around(house, 0)}><DoorNumber house={house}/></Pinned>
+      }
     }
-  }
+  </DoorMark>
 }
 
 pub view Panel(search: Search) {

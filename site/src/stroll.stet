@@ -31,9 +31,8 @@ fn visit(house: Address) {
 }
 
 pub view Marks() {
-  if @visited is some(house) { <DoorMark house={house}/> }
   <DistrictFrame/>
-  <Signs/>
+  <DoorMark house={@visited}><Signs/></DoorMark>
 }
 
 pub view Panel() {
