@@ -1,6 +1,6 @@
 import test_tabs { css }
 
-import ./helpers { open_round, tap_on, words }
+import ./helpers { open_round, tap_on, the_map, words }
 
 with test_tabs
 
@@ -12,4 +12,23 @@ test "the map's keys still work after a click on a footpath" {
   tap_on(tab, marker(6))
   tab.press("+")
   expect words(tab, ".controls b") == "9"
+}
+
+test "each key moves the map the same way, wherever in it the focus is" {
+  set_time_limit(120s)
+  tab = open_round("The long way round")
+  var tours = List<List<Text?>>()
+  for target in [the_map(), marker(1), marker(6)] {
+    tab.focus(target)
+    var tour = List<Text?>()
+    for key in ["+", "left", "up", "-", "right", "down", "0"] {
+      tab.press(key)
+      tour.push(tab.attribute(css(".carrier"), "transform"))
+    }
+
+    expect Set.of(tour).size == 7 and tab.is_focused(target)
+    tours.push(tour)
+  }
+
+  expect tours[1] == tours[0] and tours[2] == tours[0] and words(tab, ".yours") == "0"
 }
