@@ -27,7 +27,9 @@ pub view CityMap(children: view(), on.tap: Point) {
     if event.key is "Enter" | " " {
       if not event.repeat { tap(viewport.frame.middle()) }
     } else {
-      motion = gestures.key(event, viewport.frame.width, viewport.frame.height) else return
+      // `gestures` leaves a key to the marker that has the focus, but markers have no use for these.
+      own = KeyEvent { ..event, target_is_self: true }
+      motion = gestures.key(own, viewport.frame.width, viewport.frame.height) else return
       viewport.nudge(motion)
     }
 
