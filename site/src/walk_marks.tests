@@ -32,3 +32,9 @@ test "each key moves the map the same way, wherever in it the focus is" {
 
   expect tours[1] == tours[0] and tours[2] == tours[0] and words(tab, ".yours") == "0"
 }
+
+test "a finger's tap on a footpath doesn't leave a forecast of one step" {
+  tab = open_round("The long way round")
+  tab.tap(marker(6))
+  expect words(tab, ".yours") != "0" and words(tab, ".forecast b") == ""
+}
