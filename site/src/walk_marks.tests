@@ -1,6 +1,6 @@
-import test_tabs { css }
+import test_tabs { css, wait }
 
-import ./helpers { open_round, tap_on, the_map, words }
+import ./helpers { number_in, open_round, tap_on, the_map, words }
 
 with test_tabs
 
@@ -37,4 +37,29 @@ test "a finger's tap on a footpath doesn't leave a forecast of one step" {
   tab = open_round("The long way round")
   tab.tap(marker(6))
   expect words(tab, ".yours") != "0" and words(tab, ".forecast b") == ""
+}
+
+type Input = mouse | finger | enter | space
+
+test "however a move is made, it costs what was forecast, and the forecast then goes" {
+  set_time_limit(120s)
+  tab = open_round("The long way round")
+  for input in Input.all {
+    for target in [marker(1), marker(6)] {
+      tab.focus(target)
+      forecast = number_in(words(tab, ".forecast b"))
+      tab.focus("All rounds")
+      wait(1s)
+      match input {
+        :mouse => tab.click(target)
+        :finger => tab.tap(target)
+        :enter | :space => tab.press_in(target, input.name)
+      }
+
+      expect number_in(words(tab, ".yours")) == forecast
+      expect tab.count(css(".forecast, .preview")) == 0
+      expect tab.count(css("#map:focus-within")) == 1
+      tab.click("Start over")
+    }
+  }
 }
