@@ -77,6 +77,8 @@ fn standing_at(place: Point) -> Text {
   "translate({pixel.x.to_fixed(1)} {pixel.y.to_fixed(1)}) scale({@marker_width / 40.0})"
 }
 
+// Only the keyboard gives a marker the focus. A finger would do so after its move had been made,
+// and so bring up a forecast of the way back.
 view Marker(errand: Errand, move: Move, children: view()) {
   <g
     class="marker"
@@ -86,6 +88,7 @@ view Marker(errand: Errand, move: Move, children: view()) {
     aria-label={describe(errand, move)}
     on.pointerenter={game.consider(move)}
     on.pointerleave={game.consider(none)}
+    on.mousedown.prevent={Window.focus("map")}
     on.focus={game.consider(move)}
     on.blur={game.consider(none)}
     on.keydown={
