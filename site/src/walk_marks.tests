@@ -63,3 +63,10 @@ test "however a move is made, it costs what was forecast, and the forecast then 
     }
   }
 }
+
+test "Tab shows a letter that was off the screen" {
+  tab = open_round("Postmaster general")
+  for key in ["+", "+", "tab"] { tab.press(key) }
+  expect tab.is_focused(marker(1))
+  expect tab.bounding_box(marker(1)).overlaps(tab.bounding_box(the_map()))
+}
