@@ -70,3 +70,21 @@ test "Tab shows a letter that was off the screen" {
   expect tab.is_focused(marker(1))
   expect tab.bounding_box(marker(1)).overlaps(tab.bounding_box(the_map()))
 }
+
+test "from any height, Tab reaches every marker, and all of it is in view" {
+  set_time_limit(120s)
+  (title, zooms) = each(("Garden gates", 2), ("Postmaster general", 1), ("Four corners", 0))
+  tab = open_round(title)
+  for _ in 0..zooms { tab.press("+") }
+  (map, across) = (tab.bounding_box(the_map()), words(tab, ".controls b"))
+  for number in 1..=tab.count(css(".marker")) {
+    tab.press("tab")
+    box = tab.bounding_box(marker(number))
+    expect tab.is_focused(marker(number)) and words(tab, ".controls b") == across
+    expect map.x <= box.x and box.x + box.width <= map.x + map.width
+    expect map.y <= box.y and box.y + box.height <= map.y + map.height
+
+    // A map that shows everything has no reason to move.
+    expect tab.is_disabled("Show all") == (zooms == 0)
+  }
+}
