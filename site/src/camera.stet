@@ -15,6 +15,11 @@ pub data Camera { x: F64, y: F64, span: F64 }
 
 pub fn Frame.middle(self) -> Point { Point { x: @width / 2.0, y: @height / 2.0 } }
 
+// Whether a pixel is in the frame, and more than `inset` from its edges.
+pub fn Frame.has(self, pixel: Point, inset: F64 = 0.0) -> Bool {
+  inset < pixel.x < @width - inset and inset < pixel.y < @height - inset
+}
+
 pub fn Point.distance_to(self, other: Point) -> F64 { (@x - other.x).hypot(@y - other.y) }
 
 pub fn Point.toward(self, other: Point, part: F64) -> Point {

@@ -19,6 +19,9 @@ pub var bounds = whole_city.square()
 pub live scale = @eye.scale(@frame)
 pub live is_flying = fly.running
 
+// Where the camera will be once it's at rest.
+live landing = if @is_flying { @destination } else { @eye }
+
 // The level of the districts that have signs, and that a tap goes into.
 pub live sign_level = survey.district_detail(@eye).nearest()
 
@@ -84,9 +87,15 @@ pub fn center_on(house: Address) {
 pub fn reveal_neighbor(house: Address) {
   hint = fences.back_fence(house) else return
   plot = city.plot_of(hint.neighbor)
-  pixel = pixel_of(camera.middle_of(plot))
-  is_in_view = 0.0 < pixel.x < @frame.width and 0.0 < pixel.y < @frame.height
+  is_in_view = @frame.has(pixel_of(camera.middle_of(plot)))
   if @bounds.has(plot) and not is_in_view { center_on(house) }
+}
+
+// Pans to a place, unless it's on the screen with `room` pixels to spare.
+pub fn bring_into_view(place: Point, room: F64) {
+  pixel = @landing.pixel_of(place, @frame)
+  if @frame.has(pixel, inset: room) { return }
+  fly(@landing.dragged(pixel, @frame.middle(), 1.0, @frame, @bounds))
 }
 
 pub fn follow(motion: Motion) {
@@ -98,8 +107,7 @@ pub fn follow(motion: Motion) {
 // A factor of 0 goes all the way out. Presses in quick succession add up.
 pub fn zoom(factor: F64) {
   if factor == 0.0 { return fly_to(@bounds) }
-  from = if @is_flying { @destination } else { @eye }
-  fly(from.dragged(@frame.middle(), @frame.middle(), factor, @frame, @bounds))
+  fly(@landing.dragged(@frame.middle(), @frame.middle(), factor, @frame, @bounds))
 }
 
 // An arrow key moves by less than one bend of the street, so that it can't skip over a house.

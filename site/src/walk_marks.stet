@@ -89,7 +89,10 @@ view Marker(errand: Errand, move: Move, children: view()) {
     on.pointerenter={game.consider(move)}
     on.pointerleave={game.consider(none)}
     on.mousedown.prevent={Window.focus("map")}
-    on.focus={game.consider(move)}
+    on.focus={
+      game.consider(move)
+      viewport.bring_into_view(place_of(errand, move), 0.7 * @marker_width)
+    }
     on.blur={game.consider(none)}
     on.keydown={
       if event.key is "Enter" | " " {
