@@ -88,3 +88,16 @@ test "from any height, Tab reaches every marker, and all of it is in view" {
     expect tab.is_disabled("Show all") == (zooms == 0)
   }
 }
+
+test "on a large screen, a click on the corner of a letter counts" {
+  tab = open_round("Garden gates")
+  tab.resize(2560, 1300)
+  tab.hover(marker(1))
+  wait(1s)
+  (map, pin) = (tab.bounding_box(the_map()), tab.bounding_box(marker(1)))
+  tab.point_at(the_map(), pin.x - map.x + 4.0, pin.y - map.y + 4.0)
+  expect tab.count(css(".forecast")) == 1
+  tab.pointer_down()
+  tab.pointer_up()
+  expect words(tab, ".yours") != "0"
+}
