@@ -101,3 +101,28 @@ test "on a large screen, a click on the corner of a letter counts" {
   tab.pointer_up()
   expect words(tab, ".yours") != "0"
 }
+
+test "wherever the pointer brings up a forecast, a click makes that move" {
+  set_time_limit(120s)
+  tab = open_round("Garden gates")
+  (width, height) = each((667, 375), (3840, 2000))
+  tab.resize(width, height)
+  for target in [marker(1), marker(3)] {
+    var clicks = 0
+    for (across, down) in [(0.04, 0.04), (0.96, 0.96), (0.5, 0.02), (0.02, 0.5), (0.98, 0.26)] {
+      tab.hover(target)
+      wait(1s)
+      (map, box) = (tab.bounding_box(the_map()), tab.bounding_box(target))
+      tab.point_at(the_map(), box.x + across * box.width - map.x, box.y + down * box.height - map.y)
+      if tab.count(css(".forecast")) == 0 { continue }
+      forecast = number_in(words(tab, ".forecast b"))
+      tab.pointer_down()
+      tab.pointer_up()
+      expect number_in(words(tab, ".yours")) == forecast
+      tab.click("Start over")
+      clicks += 1
+    }
+
+    expect clicks > 0
+  }
+}
