@@ -16,11 +16,14 @@ import ./walk { Errand, Leg, Move, Walk }
 live marker_width =
   max(viewport.scale * 0.7, max(min(viewport.frame.width, viewport.frame.height) / 21.0, 26.0))
 
+// How far a marker's corners are from its middle, once it has grown under the pointer.
+live marker_reach = 0.8 * @marker_width
+
 pub fn tap(errand: Errand, pixel: Point) {
   distances =
     errand.moves().map(move => (move, viewport.pixel_of(place_of(errand, move)).distance_to(pixel)))
   (nearest, distance) = distances.min_by(pair => pair.1) else return
-  if distance <= @marker_width / 2.0 + 15.0 { game.go(nearest) }
+  if distance <= max(@marker_reach, @marker_width / 2.0 + 15.0) { game.go(nearest) }
 }
 
 pub fn describe(errand: Errand, move: Move) -> Text {
