@@ -215,3 +215,29 @@ test "a wrong door at dead of night tells how much of the postcode is right, and
   for across in [8, 4] { tap_cell(tab, right.x % across, right.y % across, across) }
   expect words(tab, ".tally") == "Letter 2 of 2 · 1 wrong door"
 }
+
+fn is_told_astray(tab: BrowserTab) -> Bool {
+  tab.count(css(".primary", text: "Back on track")) == 1
+}
+
+test "at night, a player who is one door off isn't told that they're astray" {
+  tab = open_round("Lights out")
+  plot = city.plot_of(wanted(tab) ^ 1)
+  for across in [8, 4] { tap_cell(tab, plot.x % across, plot.y % across, across) }
+  expect not is_told_astray(tab)
+}
+
+test "a player who steers over the fence, as the neighbor says, isn't told that they're astray" {
+  set_time_limit(120s)
+  tab = open_round("Rainy day")
+  find(tab, wanted(tab))
+  gossip = words(tab, ".gossip")
+  for (side, key) in [("north", "up"), ("east", "right"), ("south", "down"), ("west", "left")] {
+    if not gossip.contains("to the {side},") { continue }
+    for _ in 0..5 { tab.press_in(the_map(), key) }
+  }
+
+  expect not is_told_astray(tab)
+  tab.press("enter")
+  expect words(tab, ".tally") == "Letter 2 of 2 · 0 wrong doors"
+}
