@@ -241,3 +241,21 @@ test "a player who steers over the fence, as the neighbor says, isn't told that 
   tab.press("enter")
   expect words(tab, ".tally") == "Letter 2 of 2 · 0 wrong doors"
 }
+
+test "however far off a wrong door is, Back on track shows a whole district that has the right one" {
+  set_time_limit(120s)
+  tab = open_round("Dead of night")
+  wrong_places = each(1..=6)
+  (wrong, right) = (city.plot_of(wanted(tab) ^ 4.pow(wrong_places - 1)), city.plot_of(wanted(tab)))
+  for across in [64, 32, 16, 8, 4] { tap_cell(tab, wrong.x % across, wrong.y % across, across) }
+  expect is_told_astray(tab) == (wrong_places > 2)
+
+  tab.click("Back on track")
+  expect not is_told_astray(tab)
+  expect tab.bounding_box(css(".lantern")).overlaps(tab.bounding_box(the_map()))
+  for across in [64, 32, 16, 8].filter(width => width <= 2.pow(wrong_places)) + [4] {
+    tap_cell(tab, right.x % across, right.y % across, across)
+  }
+
+  expect words(tab, ".tally") == "Letter 2 of 2 · 1 wrong door"
+}
