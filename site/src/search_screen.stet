@@ -55,8 +55,12 @@ pub view Panel(search: Search) {
 
 view InHand(search: Search, letter: Letter) {
   known = known_district(search, letter)
+  track = districts.around(letter.written(), max(known.level, viewport.closest_level))
   can_tell = not game.is_night or search.tried.any(house => viewport.district.has(house))
-  is_astray = can_tell and viewport.district != known and not viewport.is_flying
+  has_asked = search.tried.has(letter.written())
+  is_over_fence = has_asked and viewport.is_at_doors and viewport.district.has(letter.recipient())
+  is_on_track = viewport.district == track or is_over_fence
+  is_astray = can_tell and not is_on_track and not viewport.is_flying
 
   <Envelope
     letter={letter}
@@ -68,7 +72,7 @@ view InHand(search: Search, letter: Letter) {
     <span class="tally">
       "Letter {search.delivered + 1} of {search.letters.size} · {mistakes(search)}"
     </span>
-    <button class="small end" class.primary={is_astray} on.click={viewport.fly_to(known.square())}>
+    <button class="small end" class.primary={is_astray} on.click={viewport.fly_to(track.square())}>
       "Back on track"
     </button>
   </div>

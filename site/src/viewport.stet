@@ -9,6 +9,9 @@ import ./fences
 import ./flight { Flight }
 import ./survey
 
+// The map goes into no district that's smaller than this, since it shows its 16 doors at once.
+pub const closest_level = 2
+
 pub var frame = Frame { width: 800.0, height: 800.0 }
 pub var eye = showing(whole_city.square())
 var destination = showing(whole_city.square())
@@ -75,7 +78,7 @@ pub fn confine_to(square: Square) {
 
 // Goes into the signed district that this house is in.
 pub fn dive_toward(house: Address) {
-  fly_to(districts.around(house, max(@sign_level, 2)).square())
+  fly_to(districts.around(house, max(@sign_level, closest_level)).square())
 }
 
 pub fn center_on(house: Address) {
