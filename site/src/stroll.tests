@@ -1,6 +1,6 @@
 import test_tabs { BoundingBox, BrowserTab, css, role }
 
-import ./helpers { number_in, open_game, tap_cell, tap_on, words }
+import ./helpers { number_in, open_game, tap_cell, tap_door, tap_on, words }
 
 with test_tabs
 
@@ -101,4 +101,12 @@ test "on any screen and every side, nothing covers the arrow, and it leaves the 
     tab.click(css(".door-mark path"))
     expect words(tab, ".doorstep .muted") == "No. {neighbor}"
   }
+}
+
+test "a second knock at the same door is answered, after a look at the rounds" {
+  tab = open_stroll()
+  go_to(tab, "5")
+  tab.click("Your rounds")
+  tap_door(tab, 5)
+  expect words(tab, ".doorstep .muted") == "No. 5"
 }
