@@ -110,3 +110,22 @@ test "a second knock at the same door is answered, after a look at the rounds" {
   tap_door(tab, 5)
   expect words(tab, ".doorstep .muted") == "No. 5"
 }
+
+test "every knock is answered, whichever tab is open and whichever door came before" {
+  set_time_limit(120s)
+  tab = open_stroll()
+  go_to(tab, "7")
+  for open in ["Explore", "Your rounds"] {
+    for house in [7, 7, 8, 8, 7] {
+      tab.click(open)
+      expect tab.is_visible(css(".rounds")) == (open == "Your rounds")
+      tap_door(tab, house)
+      expect words(tab, ".doorstep .muted") == "No. {house}"
+    }
+  }
+
+  // After a round, the desk starts afresh.
+  tab.click("Start round 1")
+  tab.click("All rounds")
+  expect tab.is_visible(css(".rounds")) and tab.count(css(".door-mark")) == 0
+}
