@@ -14,14 +14,7 @@ table Tab | title: Str {
 }
 
 pub view Home() {
-  var selected = Tab.rounds
-
-  // A knock on the map is answered under Explore.
-  task show_doorstep {
-    restart on stroll.visited
-
-    if stroll.visited is not none { @selected = :explore }
-  }
+  live selected = if stroll.is_open { Tab.explore } else { Tab.rounds }
 
   <hgroup>
     <h1>"The Longest Street"</h1>
@@ -38,7 +31,7 @@ pub view Home() {
     aria-label="Play or explore"
     items={Tab.all}
     selected={@selected}
-    on.select={@selected = value}
+    on.select={stroll.set_open(value == :explore)}
   >
     view label(tab) { {tab.title} }
   </tabs.Tabs>

@@ -16,12 +16,21 @@ table Sight    | title: Str               | house: Address {
 
 pub var visited: Address? = none
 
-pub fn end() { @visited = none }
+// Whether the desk shows the panel that a knock is answered in.
+pub var is_open = false
+
+pub fn set_open(is_wanted: Bool) { @is_open = is_wanted }
+
+pub fn end() {
+  @visited = none
+  @is_open = false
+}
 
 pub fn tap(pixel: Point) {
   house = viewport.house_under(pixel) else return
   if not viewport.is_at_doors { return viewport.dive_toward(house) }
   @visited = house
+  @is_open = true
   viewport.reveal_neighbor(house)
 }
 
