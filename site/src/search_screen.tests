@@ -259,3 +259,22 @@ test "however far off a wrong door is, Back on track shows a whole district that
 
   expect words(tab, ".tally") == "Letter 2 of 2 · 1 wrong door"
 }
+
+fn finish_old_town() -> BrowserTab {
+  tab = open_round("The Old Town")
+  for _ in 0..3 {
+    find(tab, wanted(tab))
+    tab.press_in(the_map(), "0")
+  }
+
+  tab
+}
+
+test "once the bag is empty, a tap that nobody answers doesn't move the map" {
+  set_time_limit(120s)
+  tab = finish_old_town()
+  for _ in 0..3 { tap_cell(tab, 0, 0, 2) }
+  before = tab.bounding_box(css(".door-number", text: "5"))
+  tap_door(tab, 5)
+  expect tab.bounding_box(css(".door-number", text: "5")) == before
+}
