@@ -278,3 +278,20 @@ test "once the bag is empty, a tap that nobody answers doesn't move the map" {
   tap_door(tab, 5)
   expect tab.bounding_box(css(".door-number", text: "5")) == before
 }
+
+test "a tap on a door moves the map just when its resident tells of someone out of view" {
+  set_time_limit(120s)
+  is_finished = each(false, true)
+  tab = if is_finished { finish_old_town() } else { open_round("The Old Town") }
+
+  // Of these, only No. 7 has its back fence inside the 16 houses that are shown.
+  for house in [5, 7, 12] {
+    tab.press_in(the_map(), "0")
+    for _ in 0..3 { tap_cell(tab, 0, 0, 2) }
+    before = tab.bounding_box(css(".district-frame"))
+    tap_door(tab, house)
+    is_answered = words(tab, ".doorstep .muted") == "No. {house}"
+    expect is_answered == not is_finished
+    expect (tab.bounding_box(css(".district-frame")) != before) == (is_answered and house != 7)
+  }
+}
