@@ -14,6 +14,7 @@ pub fn tap(search: Search, pixel: Point) {
   house = viewport.house_under(pixel) else return
   if not search.beat.has(house) { return }
   if not viewport.is_at_doors { return viewport.dive_toward(house) }
+  if search.letter() is none { return }
   game.knock(house)
   viewport.reveal_neighbor(house)
 }
