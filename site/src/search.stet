@@ -72,6 +72,18 @@ pub fn Search.knock(edit self, house: Address) {
   claim if in_hand is not none { @visit?.house == some(house) }
   claim if is_right { @visit?.answer == some(Answer.thanks) }
 
+  // Whoever is at the door already says nothing new. Anyone else says that the letter is for their
+  // neighbor only if it is.
+  spec is_again = (old @visit)?.house == some(house)
+  claim if in_hand is none or is_again and not is_right { @visit == old @visit }
+  claim if in_hand is not none and not is_right and not is_again {
+    @visit?.answer == some(if is_wrong { Answer.wrong_door } else { Answer.next_door })
+  }
+
+  claim if in_hand is some(held) and not is_again and @visit?.answer == some(Answer.next_door) {
+    city.touch(house, held.recipient())
+  }
+
   letter = @letter() else return
   if house == letter.recipient() {
     @delivered += 1
