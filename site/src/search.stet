@@ -140,10 +140,16 @@ spec fn is_on_beat(letter: Letter, beat: District) -> Bool {
   beat.has(letter.written()) and beat.has(letter.recipient())
 }
 
+// Whoever is asked about a smudged letter tells of its recipient, and not of another neighbor.
+spec fn can_be_asked_for(letter: Letter) -> Bool {
+  letter is :plain(_) or fences.back_fence(letter.written())?.neighbor == some(letter.recipient())
+}
+
 pub fn deal(beat: District, bag: [Mail], seed: Int) -> Search {
   require beat.level >= 2 and bag.size <= 4
   claim result.beat == beat and result.letters.size >= bag.size
   claim every letter in result.letters { is_on_beat(letter, beat) }
+  claim every letter in result.letters { can_be_asked_for(letter) }
 
   var rng = random.new(seed), letters = List<Letter>()
   quarters = rng.sample(Quarter.all, 4)
@@ -165,6 +171,11 @@ fn share_a_door(a: Letter, b: Letter) -> Bool {
 
 fn draw(mail: Mail, beat: District, quarter: Quarter, edit rng: Rng) -> List<Letter> {
   claim result.size > 0 and every letter in result { is_on_beat(letter, beat) }
+  claim every letter in result { can_be_asked_for(letter) }
+  claim if mail == :pen_pals {
+    result is [first, second]
+      and fences.back_fence(first.recipient())?.neighbor == some(second.recipient())
+  }
 
   match mail {
     :plain => [:plain(rng.between(beat.part(quarter).first(), beat.part(quarter).last()))]
@@ -180,6 +191,7 @@ fn draw(mail: Mail, beat: District, quarter: Quarter, edit rng: Rng) -> List<Let
 // These are common along the two lines that divide the beat into quarters.
 fn wide_fence(beat: District, edit rng: Rng) -> Hint {
   claim beat.has(result.house) and beat.has(result.neighbor)
+  claim fences.back_fence(result.house) == some(result)
 
   square = beat.square()
   loop {
