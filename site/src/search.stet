@@ -114,6 +114,13 @@ pub fn Search.narrowed_to(self) -> District {
     result.has(held.written()) and any door in @tried { result.has(door) }
   }
 
+  // Nor does it hold back anything that a knock has earned.
+  claim if @letter() is some(held) {
+    every door in @tried {
+      every level in 0..result.level { not districts.around(door, level).has(held.written()) }
+    }
+  }
+
   letter = @letter() else return @beat
   shared = @tried.map(house => districts.around(house, 0).widened_to(letter.written()))
   shared.min_by(district => district.level) else @beat
