@@ -152,11 +152,23 @@ spec fn can_be_asked_for(letter: Letter) -> Bool {
   letter is :plain(_) or fences.back_fence(letter.written())?.neighbor == some(letter.recipient())
 }
 
+spec fn leads_to(letter: Letter, door: Address) -> Bool {
+  letter.written() == door or letter.recipient() == door
+}
+
+// A door that has just taken a letter only repeats its thanks, so no later letter may lead to it.
+spec fn never_goes_back(letters: [Letter]) -> Bool {
+  every later in 0..letters.size {
+    every earlier in 0..later { not leads_to(letters[later], letters[earlier].recipient()) }
+  }
+}
+
 pub fn deal(beat: District, bag: [Mail], seed: Int) -> Search {
   require beat.level >= 2 and bag.size <= 4
   claim result.beat == beat and result.letters.size >= bag.size
   claim every letter in result.letters { is_on_beat(letter, beat) }
   claim every letter in result.letters { can_be_asked_for(letter) }
+  claim never_goes_back(result.letters)
 
   var rng = random.new(seed), letters = List<Letter>()
   quarters = rng.sample(Quarter.all, 4)
@@ -173,12 +185,15 @@ pub fn deal(beat: District, bag: [Mail], seed: Int) -> Search {
 }
 
 fn share_a_door(a: Letter, b: Letter) -> Bool {
+  claim result == (leads_to(a, b.written()) or leads_to(a, b.recipient()))
+
   [a.written(), a.recipient()].any(door => door == b.written() or door == b.recipient())
 }
 
 fn draw(mail: Mail, beat: District, quarter: Quarter, edit rng: Rng) -> List<Letter> {
   claim result.size > 0 and every letter in result { is_on_beat(letter, beat) }
   claim every letter in result { can_be_asked_for(letter) }
+  claim never_goes_back(result)
   claim if mail == :pen_pals {
     result is [first, second]
       and fences.back_fence(first.recipient())?.neighbor == some(second.recipient())
