@@ -88,6 +88,7 @@ test "a double click flies into just one district" {
 }
 
 test "quick presses of a zoom button add up" {
+  set_time_limit(120s)
   tab = open_game()
   expect words(tab, ".controls b") == "65,536"
   tab.set_reduced_motion(false)

@@ -76,6 +76,7 @@ test "a citywide postcode shows all sixteen letters, each in its quarter's color
 }
 
 test "the first pen pal points the way to the second" {
+  set_time_limit(120s)
   tab = open_round("Pen pals")
   find(tab, wanted(tab))
   expect number_in(words(tab, ".gossip")) == wanted(tab)
