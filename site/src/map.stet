@@ -27,7 +27,7 @@ pub view CityMap(children: view(), on.tap: Point) {
     if event.key is "Enter" | " " {
       if not event.repeat { tap(viewport.frame.middle()) }
     } else {
-      // `gestures` leaves a key to the marker that has the focus, but markers have no use for these.
+      // `gestures` leaves a key to a marker that has the focus, but those have no use for it.
       own = KeyEvent { ..event, target_is_self: true }
       motion = gestures.key(own, viewport.frame.width, viewport.frame.height) else return
       viewport.nudge(motion)
