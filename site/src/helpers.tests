@@ -1,5 +1,5 @@
 // Steps that the page tests share.
-import test_tabs { BrowserTab, css, open_blank_tab, wait }
+import test_tabs { BoundingBox, BrowserTab, css, open_blank_tab, wait }
 
 pub fn the_map() -> Text { css(".map > svg") }
 
@@ -72,4 +72,9 @@ pub fn open_round(title: Str) -> BrowserTab {
   tab = open_game()
   tab.click(css(".rounds strong", text: title))
   tab
+}
+
+pub fn is_inside(inner: BoundingBox, outer: BoundingBox) -> Bool {
+  outer.x <= inner.x <= outer.x + outer.width - inner.width
+    and outer.y <= inner.y <= outer.y + outer.height - inner.height
 }

@@ -2,7 +2,7 @@ import test_tabs { BrowserTab, css }
 
 import ./city
 import ./helpers {
-  find, number_in, open_game, open_round, tap_cell, tap_door, tap_on, the_map, words,
+  find, is_inside, number_in, open_game, open_round, tap_cell, tap_door, tap_on, the_map, words,
 }
 
 with test_tabs
@@ -295,4 +295,22 @@ test "a tap on a door moves the map just when its resident tells of someone out 
     expect is_answered == not is_finished
     expect (tab.bounding_box(css(".district-frame")) != before) == (is_answered and house != 7)
   }
+}
+
+test "Back on track doesn't call the player away from the second pen pal, and leads back to them" {
+  set_time_limit(120s)
+  tab = open_round("Pen pals")
+  first = wanted(tab)
+  find(tab, first)
+  expect not is_told_astray(tab)
+
+  tab.click("Show all")
+  tab.click("Back on track")
+  for house in [first, wanted(tab)] {
+    plate = tab.bounding_box(css(".door-number", text: house.with_commas()))
+    expect is_inside(plate, tab.bounding_box(the_map()))
+  }
+
+  tap_door(tab, wanted(tab))
+  expect words(tab, ".result p") == "You delivered 2 letters, and knocked at 0 wrong doors."
 }
