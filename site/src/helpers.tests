@@ -1,6 +1,8 @@
 // Steps that the page tests share.
 import test_tabs { BoundingBox, BrowserTab, css, open_blank_tab, wait }
 
+import ./city { Address }
+
 pub fn the_map() -> Text { css(".map > svg") }
 
 // The map is 880 pixels square, so a district that's shown whole runs from 40 to 840. Flights are
@@ -77,4 +79,19 @@ pub fn open_round(title: Str) -> BrowserTab {
 pub fn is_inside(inner: BoundingBox, outer: BoundingBox) -> Bool {
   outer.x <= inner.x <= outer.x + outer.width - inner.width
     and outer.y <= inner.y <= outer.y + outer.height - inner.height
+}
+
+// Goes down from the whole of a find-the-door round, a quarter at a time, and knocks. It needs no
+// signs, and suits a map of any size.
+pub fn knock_at(tab: BrowserTab, house: Address) {
+  tab.press_in(the_map(), "0")
+  (map, plot) = (tab.bounding_box(the_map()), city.plot_of(house))
+  shown = min(map.width, map.height) / 1.1
+  for level in reverse 2..=tab.count(css(".postcode li")) {
+    across = if level == 2 { 4 } else { 2 }
+    cell = 2.pow(level) / across
+    offsets =
+      [plot.x, plot.y].map(at => ((F64(at / cell % across) + 0.5) / F64(across) - 0.5) * shown)
+    tap_at(tab, map.width / 2.0 + offsets[0], map.height / 2.0 + offsets[1])
+  }
 }

@@ -1,9 +1,12 @@
 import test_tabs { BrowserTab, css }
 
-import ./city
+import ./city { Address, Side }
+import ./fences { Hint }
 import ./helpers {
-  find, is_inside, number_in, open_game, open_round, tap_cell, tap_door, tap_on, the_map, words,
+  find, is_inside, knock_at, number_in, open_game, open_round, tap_cell, tap_door, tap_on, the_map,
+  words,
 }
+import ./rounds { Round }
 
 with test_tabs
 
@@ -313,4 +316,110 @@ test "Back on track doesn't call the player away from the second pen pal, and le
 
   tap_door(tab, wanted(tab))
   expect words(tab, ".result p") == "You delivered 2 letters, and knocked at 0 wrong doors."
+}
+
+// Where on the map the house on one side of the ringed one is, while the doors are showing.
+fn beside_ring(tab: BrowserTab, side: Side) -> (F64, F64) {
+  (map, ring) = (tab.bounding_box(the_map()), tab.bounding_box(css(".door-mark circle")))
+  plot = tab.bounding_box(css(".district-frame path:first-child")).width / 4.0
+  (
+    ring.x + ring.width / 2.0 - map.x + F64(side.dx) * plot,
+    ring.y + ring.height / 2.0 - map.y + F64(side.dy) * plot,
+  )
+}
+
+// Who it is that names the recipient.
+type Teller = wrong_door | written_number | last_recipient
+
+// Plays on until that kind of resident has named the recipient of the letter in hand.
+fn hear_from(tab: BrowserTab, title: Str, teller: Teller) -> Hint {
+  square = Round.all.first_where(round => round.title == title)?.square() else panic("no {title}")
+  loop {
+    written = Address(wanted(tab))
+    is_smudged = tab.count(css(".smudge")) == 1
+    own = fences.back_fence(written)
+    recipient = if is_smudged { own?.neighbor else panic("it has a fence") } else { written }
+    found = match teller {
+      :last_recipient => own
+      :written_number => if is_smudged { own } else { none }
+      :wrong_door => Side.all
+        .filter_map(side => fences.back_fence(try city.neighbor(recipient, side)))
+        .filter(hint => hint.neighbor == recipient and hint.house != written)
+        .first_where(hint => square.has(city.plot_of(hint.house)))
+    }
+
+    if found is some(hint) {
+      knock_at(tab, hint.house)
+      expect words(tab, ".gossip").contains("is {words(tab, ".recipient")} at")
+      return hint
+    }
+
+    if teller == :written_number {
+      knock_at(tab, recipient)
+    } else {
+      tab.click("All rounds")
+      tab.click(css(".rounds strong", text: title))
+    }
+  }
+}
+
+test "whoever names the recipient, Back on track shows both their doors, from anywhere" {
+  set_time_limit(120s)
+  (title, teller) = each(
+    ("Rainy day", Teller.written_number),
+    ("Dead of night", Teller.written_number),
+    ("Pen pals", Teller.last_recipient),
+    ("First morning", Teller.wrong_door),
+    ("The Old Town", Teller.wrong_door),
+    ("Lights out", Teller.wrong_door),
+    ("Rainy day", Teller.wrong_door),
+  )
+  tab = open_round(title)
+  hint = hear_from(tab, title, teller)
+  expect not is_told_astray(tab)
+
+  for keys in ["0", "- - left up", "0 + + + + + + right"] {
+    for key in keys.words() { tab.press_in(the_map(), key) }
+    tab.click("Back on track")
+    (x, y) = beside_ring(tab, hint.side)
+    expect 100.0 <= x <= 780.0 and 100.0 <= y <= 780.0
+    expect is_inside(tab.bounding_box(css(".door-mark circle")), tab.bounding_box(the_map()))
+    expect tab.count(css(".door-number")) > 0 and not is_told_astray(tab)
+  }
+
+  (x, y) = beside_ring(tab, hint.side)
+  helpers.tap_at(tab, x, y)
+  expect words(tab, ".remark") == "“For me? Thank you!”"
+    and number_in(words(tab, ".doorstep .muted")) == hint.neighbor
+}
+
+test "Back on track lights once the named door is off the screen, or too far away to knock at" {
+  set_time_limit(120s)
+  tab = open_round("Pen pals")
+  hint = hear_from(tab, "Pen pals", :last_recipient)
+  tab.press_in(the_map(), "-")
+  expect tab.count(css(".door-number")) == 0 and is_told_astray(tab)
+  tab.press("+")
+
+  // Backing away from the fence keeps the middle of the map out of the recipient's district.
+  away = ["down", "left", "up", "right"][Int(hint.side)]
+  for _ in 0..10 {
+    (x, y) = beside_ring(tab, hint.side)
+    expect is_told_astray(tab) == not (0.0 < x < 880.0 and 0.0 < y < 880.0)
+    tab.press(away)
+  }
+
+  expect is_told_astray(tab)
+}
+
+test "once the hint names someone else, Back on track gives nothing away" {
+  set_time_limit(120s)
+  tab = open_round("Rainy day")
+  hint = hear_from(tab, "Rainy day", :written_number)
+
+  // The recipient's own hint is of no use for the next letter, and nor is a far-off stranger's.
+  knock_at(tab, each(hint.neighbor, 0))
+  tab.click("Show all")
+  tab.click("Back on track")
+  expect tab.is_disabled("Show all") and tab.count(css(".door-number")) == 0
 }
