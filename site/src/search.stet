@@ -105,6 +105,18 @@ pub fn Search.knock(edit self, house: Address) {
   if house != letter.written() { @wrong_doors += 1 }
 }
 
+// Whether the hint that's showing names the recipient of the letter in hand.
+pub fn Search.is_recipient_named(self) -> Bool {
+  // Leading the player to a door gives nothing away, since they've just knocked beside it.
+  claim if result {
+    @visit is some(heard) and @letter() is some(held) and city.touch(heard.house, held.recipient())
+  }
+
+  visit = @visit else return false
+  letter = @letter() else return false
+  fences.back_fence(visit.house)?.neighbor == some(letter.recipient())
+}
+
 // The smallest district that the letter's number shares with a door that has been tried.
 pub fn Search.narrowed_to(self) -> District {
   claim if @tried.is_empty() { result == @beat }

@@ -60,7 +60,9 @@ view InHand(search: Search, letter: Letter) {
   can_tell = not game.is_night or search.tried.any(house => viewport.district.has(house))
   has_asked = search.tried.has(letter.written())
   is_over_fence = has_asked and viewport.is_at_doors and viewport.district.has(letter.recipient())
-  is_on_track = viewport.district == track or is_over_fence
+  is_named = search.is_recipient_named()
+  can_follow_hint = is_named and viewport.is_at_doors and viewport.is_in_view(letter.recipient())
+  is_on_track = viewport.district == track or is_over_fence or can_follow_hint
   is_astray = can_tell and not is_on_track and not viewport.is_flying
 
   <Envelope
@@ -73,7 +75,17 @@ view InHand(search: Search, letter: Letter) {
     <span class="tally">
       "Letter {search.delivered + 1} of {search.letters.size} · {mistakes(search)}"
     </span>
-    <button class="small end" class.primary={is_astray} on.click={viewport.fly_to(track.square())}>
+    <button
+      class="small end"
+      class.primary={is_astray}
+      on.click={
+        if is_named {
+          viewport.center_on(letter.recipient())
+        } else {
+          viewport.fly_to(track.square())
+        }
+      }
+    >
       "Back on track"
     </button>
   </div>

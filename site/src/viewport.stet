@@ -86,12 +86,14 @@ pub fn center_on(house: Address) {
   fly_to(Square { x: plot.x, y: plot.y, width: 1 })
 }
 
+pub fn is_in_view(house: Address) -> Bool {
+  @frame.has(pixel_of(camera.middle_of(city.plot_of(house))))
+}
+
 // Moves over if the neighbor that a resident tells of is off the screen.
 pub fn reveal_neighbor(house: Address) {
   hint = fences.back_fence(house) else return
-  plot = city.plot_of(hint.neighbor)
-  is_in_view = @frame.has(pixel_of(camera.middle_of(plot)))
-  if @bounds.has(plot) and not is_in_view { center_on(house) }
+  if @bounds.has(city.plot_of(hint.neighbor)) and not is_in_view(hint.neighbor) { center_on(house) }
 }
 
 // Pans to a place, unless it's on the screen with `room` pixels to spare.
