@@ -51,4 +51,13 @@
 
 @media (max-width: 50rem) and (orientation: portrait) {
   .game { grid-template: "map" min(100vw + 3rem, 56dvh) "desk" minmax(0, 1fr) / 100%; height: 100dvh; }
+  .tally { font-size: 0.875rem; }
+}
+
+/* A short screen has no row to spare, so a round's heading takes the place of the map's scale. */
+@media (max-height: 48rem) and (orientation: portrait) {
+  .game { position: relative; }
+  .game .desk > header { position: absolute; grid-area: map; inset: auto 8rem 0 0.5rem; height: 3rem; }
+  .game:has(.desk > header) .controls > span { display: none; }
+  .desk:has(.envelope) { gap: 0.2rem; padding: 0.25rem 0.5rem; }
 }

@@ -19,5 +19,17 @@ p { margin: 0; }
   .remark, .gossip { font-size: 0.95rem; }
 }
 
+@media (max-width: 50rem) and (orientation: portrait) {
+  .doorstep { gap: 0.1rem; padding: 0.25rem 0.5rem; line-height: 1.2; }
+  header { font-size: 0.85rem; }
+  header :global(.avatar) { display: none; }
+  .remark, .gossip { line-height: 1.2; }
+}
+
+@media (max-height: 48rem) and (orientation: portrait) {
+  .remark, .gossip { font-size: 0.875rem; }
+  .gap { font-size: 0.8rem; }
+}
+
 .door-mark circle { fill: none; stroke: var(--post-red); stroke-width: 4; vector-effect: non-scaling-stroke; }
 .door-mark path { fill: var(--post-red); }

@@ -37,3 +37,13 @@ li { margin: 0; border: 1.5px solid var(--shade); border-radius: 0.3rem; color: 
   .postcode { display: flex; gap: 0.15rem; margin-top: 0.3rem; font-size: 0.8rem; }
   li { flex: 0 1 2rem; }
 }
+
+@media (max-width: 50rem) and (orientation: portrait) {
+  .envelope { display: flex; flex-wrap: wrap; align-items: baseline; gap: 0 0.4rem; padding: 0.1rem 0.4rem 0.3rem; border-width: 3px; line-height: 1.2; rotate: none; }
+  .stamp { display: none; }
+  .recipient, .care-of { font-size: 0.875rem; }
+  .smudge { width: 1rem; }
+  .address { font-size: 1.05rem; }
+  .postcode { width: 100%; margin-top: 0.2rem; }
+  li { line-height: 1.3; }
+}
