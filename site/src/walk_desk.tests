@@ -192,3 +192,28 @@ test "the carrier isn't left behind if motion is turned off in mid-stride" {
   wait(2s)
   expect carrier_is_at(tab, number_in(words(tab, ".position")))
 }
+
+fn walk_the_shortest(tab: BrowserTab) { play(tab, planner.shortest(read_errand(tab))) }
+
+fn walk_the_street(tab: BrowserTab) {
+  play(tab, planner.shortest(Errand { ..read_errand(tab), paths: [] }))
+}
+
+test "a route that's copied from the shortest earns no stars, however often it's walked" {
+  tab = open_round("Garden gates")
+  walk_the_street(tab)
+  for button in ["Show the shortest", "Show mine"] {
+    tab.click(button)
+    expect tab.count(css(".result .earned")) == 1
+  }
+
+  for _ in 0..2 {
+    tab.click("Start over")
+    walk_the_shortest(tab)
+    expect words(tab, ".result p").starts_with("Nobody could do it in fewer.")
+    expect tab.count(css(".result .stars")) == 0
+  }
+
+  tab.click("All rounds")
+  expect tab.count(css(".earned")) == 1
+}
