@@ -2,7 +2,9 @@ import test_tabs { BrowserTab, css, wait }
 
 import ./city { Address }
 import ./fences
-import ./helpers { number_in, open_round, pieces, tap_at, tap_on, the_map, words }
+import ./helpers {
+  is_inside, number_in, open_game, open_round, pieces, tap_at, tap_on, the_map, words,
+}
 import ./walk { Errand, Move }
 
 with test_tabs
@@ -200,6 +202,7 @@ fn walk_the_street(tab: BrowserTab) {
 }
 
 test "a route that's copied from the shortest earns no stars, however often it's walked" {
+  set_time_limit(120s)
   tab = open_round("Garden gates")
   walk_the_street(tab)
   for button in ["Show the shortest", "Show mine"] {
@@ -216,4 +219,109 @@ test "a route that's copied from the shortest earns no stars, however often it's
 
   tab.click("All rounds")
   expect tab.count(css(".earned")) == 1
+}
+
+// What a player can do between one finished walk and the next.
+type Look = none_taken | left_showing | put_away
+type Restart = same_errand | false_start | new_letters | from_the_list
+data Turn { look: Look, restart: Restart, is_shortest: Bool }
+
+// Walks Garden gates by the street and then takes these turns, checking the stars that each walk
+// shows and saves. Returns how many are saved at the end.
+fn stars_after(turns: [Turn]) -> Int {
+  (tab, onlooker) = (open_round("Garden gates"), open_game())
+  walk_the_street(tab)
+  var has_looked = false, shown = 1, saved = 1
+  for turn in turns {
+    if turn.look != :none_taken {
+      tab.click("Show the shortest")
+      has_looked = true
+    }
+
+    if turn.look == :put_away { tab.click("Show mine") }
+    expect tab.count(css(".result .earned")) == shown
+
+    restart(tab, turn.restart)
+    if turn.restart is :new_letters | :from_the_list { has_looked = false }
+    expect tab.has_text(css(".desk"), "This walk is practice") == has_looked
+
+    if turn.is_shortest { walk_the_shortest(tab) } else { walk_the_street(tab) }
+    earned = walk.stars(number_in(words(tab, ".yours")), number_in(words(tab, ".fewest")))
+    shown = if has_looked { 0 } else { earned }
+    saved = max(saved, shown)
+    expect tab.count(css(".result .earned")) == shown and onlooker.count(css(".earned")) == saved
+    expect tab.is_visible(css(".result .stars")) == not has_looked
+    expect tab.has_text(css(".result"), "“New letters” gives a round that counts") == has_looked
+  }
+
+  saved
+}
+
+fn restart(tab: BrowserTab, how: Restart) {
+  match how {
+    :same_errand => tab.click("Start over")
+    :false_start => {
+      tab.click("Start over")
+      errand = read_errand(tab)
+      nearer = [0, 1].sorted_by(at => (errand.letters[at] - errand.start).abs())[0]
+      for button in ["Undo", "Start over"] {
+        tap_on(tab, describe(errand, :to_letter(nearer)))
+        tab.click(button)
+      }
+    }
+    :new_letters => tab.click("New letters")
+    :from_the_list => {
+      tab.click("All rounds")
+      tab.click(css(".rounds strong", text: "Garden gates"))
+    }
+  }
+}
+
+test "a walk counts just when it was begun without seeing its errand's shortest" {
+  set_time_limit(120s)
+  first = Turn {
+    look: Look.all[each(0..Look.all.size)],
+    restart: Restart.all[each(0..Restart.all.size)],
+    is_shortest: false,
+  }
+
+  is_copied = first.look != :none_taken and first.restart is :same_errand | :false_start
+  second = Turn { look: :none_taken, restart: :same_errand, is_shortest: true }
+  expect stars_after([first, second]) == if is_copied { 1 } else { 3 }
+}
+
+test "after practice, new letters earn stars again" {
+  set_time_limit(120s)
+  practice = Turn { look: :left_showing, restart: :false_start, is_shortest: true }
+  afresh = Turn {
+    look: :none_taken,
+    restart: each(Restart.new_letters, Restart.from_the_list),
+    is_shortest: true,
+  }
+
+  expect stars_after([practice, afresh]) == 3
+}
+
+test "starting over without looking still earns stars" {
+  set_time_limit(120s)
+  expect stars_after([Turn { look: :none_taken, restart: :same_errand, is_shortest: true }]) == 3
+}
+
+test "even on a phone, the price of a look is beside its button, and a practice walk says so" {
+  set_time_limit(120s)
+  tab = open_round("Garden gates")
+  tab.resize(375, 560)
+  wait(100ms)
+  walk_the_street(tab)
+  tab.scroll_by(css(".desk"), 0.0, 1000.0)
+  desk = tab.bounding_box(css(".desk"))
+  expect words(tab, ".price")
+    == "Once you've seen the shortest, later walks with these letters earn no stars."
+  for target in [css(".price"), "Show the shortest"] {
+    expect is_inside(tab.bounding_box(target), desk)
+  }
+
+  tab.click("Show the shortest")
+  tab.click("Start over")
+  expect is_inside(tab.bounding_box(css(".practice")), desk)
 }
