@@ -12,7 +12,7 @@ fn tap(pixel: Point) {
   match game.play {
     :off_duty => stroll.tap(pixel)
     :searching(search) => search_screen.tap(search, pixel)
-    :walking(route, _) => walk_marks.tap(route.errand, pixel)
+    :walking(attempt) => walk_marks.tap(attempt.route.errand, pixel)
   }
 }
 
@@ -24,14 +24,14 @@ view Page() {
       match game.play {
         :off_duty => <Home/>
         :searching(search) => <search_screen.Panel search={search}/>
-        :walking(route, best) => <walk_desk.Panel route={route} best={best}/>
+        :walking(attempt) => <walk_desk.Panel attempt={attempt}/>
       }
     </div>
     <CityMap on.tap={tap(value)}>
       match game.play {
         :off_duty => <stroll.Marks/>
         :searching(search) => <search_screen.Marks search={search}/>
-        :walking(route, _) => <walk_marks.Marks route={route}/>
+        :walking(attempt) => <walk_marks.Marks route={attempt.route}/>
       }
     </CityMap>
   </main>

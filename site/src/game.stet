@@ -1,8 +1,8 @@
 // The round that's being played.
+import ./attempt { Attempt }
 import ./city { Address }
 import ./districts { whole_city }
 import ./errands
-import ./planner
 import ./progress
 import ./rounds { Round }
 import ./search { Search }
@@ -10,7 +10,7 @@ import ./stroll
 import ./viewport
 import ./walk { Move, Walk }
 
-pub type Play = off_duty | searching(Search) | walking(route: Walk, best: Walk)
+pub type Play = off_duty | searching(Search) | walking(Attempt)
 
 pub var round = Round.first_morning
 pub var play = Play.off_duty
@@ -32,10 +32,7 @@ pub fn start(chosen: Round) {
   @round = chosen
   @play = match chosen.plan() {
     :search(beat, bag) => :searching(search.deal(beat, bag, seed))
-    :route(square, letters, paths) => {
-      errand = errands.deal(square, letters, paths, seed)
-      :walking(Walk(errand), planner.shortest(errand))
-    }
+    :route(square, letters, paths) => :walking(Attempt(errands.deal(square, letters, paths, seed)))
   }
 
   @screens_shown += 1
@@ -63,13 +60,10 @@ pub fn consider(move: Move?) { @considered = move }
 
 pub fn go(move: Move) {
   @considered = none
-  if edit @play is :walking(route, best) and route.allows(move) {
-    steps = route.leg_for(move).steps()
-    route.go(move)
-    if route.is_done() {
-      progress.record(@round, walk.stars(route.steps(), best.steps()))
-    }
-
+  if edit @play is :walking(current) and current.route.allows(move) {
+    steps = current.route.leg_for(move).steps()
+    current.go(move)
+    if current.stars() is some(earned) { progress.record(@round, earned) }
     animate_stride(steps)
   }
 }
@@ -91,16 +85,20 @@ action animate_stride(steps: Int) {
 
 pub fn undo() {
   clear_route_marks()
-  if edit @play is :walking(route, _) { route.undo() }
+  if edit @play is :walking(current) { current.undo() }
 }
 
 pub fn start_over() {
   clear_route_marks()
-  if edit @play is :walking(route, best) { route = Walk(best.errand) }
+  if edit @play is :walking(current) { current.start_over() }
 }
 
 pub fn toggle_answer() {
-  @answer = if @answer is none and @play is :walking(_, best) { some(best) } else { none }
+  if @answer is not none {
+    @answer = none
+  } else if edit @play is :walking(current) {
+    @answer = current.look()
+  }
 }
 
 fn clear_route_marks() {

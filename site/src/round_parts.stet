@@ -24,9 +24,12 @@ pub view Stars(count: Int) {
   </span>
 }
 
-pub view Result(stars: Int, children: view()) {
+pub view Result(stars: Int?, children: view()) {
   <section class="result" role="status">
-    <h2>"All delivered" <Stars count={stars}/></h2>
+    <h2>
+      "All delivered"
+      if stars is some(count) { <Stars count={count}/> }
+    </h2>
     <p>children()</p>
     <div class="row">
       if game.round.next() is some(next) {

@@ -7,7 +7,7 @@ pub data Errand { start: Address, letters: List<Address>, paths: List<Footpath> 
 // Each holds a position in one of the errand's lists.
 pub type Move = to_letter(Int) | over_path(Int)
 
-fn Errand.offers(self, move: Move) -> Bool {
+pub fn Errand.offers(self, move: Move) -> Bool {
   match move {
     :to_letter(at) => 0 <= at < @letters.size
     :over_path(at) => 0 <= at < @paths.size

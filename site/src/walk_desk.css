@@ -11,4 +11,7 @@
 .delivered { color: var(--muted-foreground); }
 .delivered .tag { background: #2c7a3d; }
 
+.price { margin: 0; font-size: 0.85rem; }
+.practice { margin: 0; color: var(--post-red); font-weight: 700; }
+
 .forecast { padding: 0.5rem 0.75rem; border-radius: 0.5rem; background: #fff0a8; }

@@ -1,4 +1,5 @@
 // The desk during a route round.
+import ./attempt { Attempt }
 import ./game
 import ./planner
 import ./residents { name_at, numbered }
@@ -10,27 +11,22 @@ fn in_steps(count: Int) -> Text {
   if count == 1 { "1 step" } else { "{count.with_commas()} steps" }
 }
 
-pub view Panel(route: Walk, best: Walk) {
-  live by_street = planner.steps_by_street_alone(best.errand)
+pub view Panel(attempt: Attempt) {
+  route = attempt.route
 
   <dl class="scores">
     <div><dt>"Your steps"</dt><dd class="yours">{route.steps().with_commas()}</dd></div>
-    <div><dt>"Fewest possible"</dt><dd class="fewest">{best.steps().with_commas()}</dd></div>
+    <div><dt>"Fewest possible"</dt><dd class="fewest">{attempt.fewest().with_commas()}</dd></div>
   </dl>
   if route.is_done() {
-    extra = route.steps() - best.steps()
-    <Result stars={walk.stars(route.steps(), best.steps())}>
-      if extra == 0 {
-        "Nobody could do it in fewer. "
-      } else {
-        "You could have saved {in_steps(extra)}. "
-      }
-      "By the street alone, it takes {in_steps(@by_street)}."
-    </Result>
+    <Outcome attempt={attempt}/>
+    <p id="price" class="price">
+      "Once you've seen the shortest, later walks with these letters earn no stars."
+    </p>
   }
   <div class="row">
     if route.is_done() {
-      <button on.click={game.toggle_answer()}>
+      <button aria-describedby="price" on.click={game.toggle_answer()}>
         if game.answer is none { "Show the shortest" } else { "Show mine" }
       </button>
     } else {
@@ -39,6 +35,9 @@ pub view Panel(route: Walk, best: Walk) {
     <button disabled={route.legs.is_empty()} on.click={game.start_over()}>"Start over"</button>
   </div>
   if route.is_done() { return }
+  if attempt.is_practice {
+    <p class="practice" role="status">"This walk is practice, since you've seen the shortest."</p>
+  }
   <Story/>
   <Bag route={route}/>
   if game.considered is some(move) and route.allows(move) {
@@ -46,6 +45,24 @@ pub view Panel(route: Walk, best: Walk) {
       "{describe(route.errand, move)}: " <b>{in_steps(route.leg_for(move).steps())}</b>
     </p>
   }
+}
+
+view Outcome(attempt: Attempt) {
+  live by_street = planner.steps_by_street_alone(attempt.route.errand)
+
+  extra = attempt.route.steps() - attempt.fewest()
+
+  <Result stars={attempt.stars()}>
+    if extra == 0 {
+      "Nobody could do it in fewer. "
+    } else {
+      "You could have saved {in_steps(extra)}. "
+    }
+    "By the street alone, it takes {in_steps(@by_street)}."
+    if attempt.is_practice {
+      " That was practice, so it earns no stars. “New letters” gives a round that counts."
+    }
+  </Result>
 }
 
 view Bag(route: Walk) {
