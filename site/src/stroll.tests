@@ -129,3 +129,30 @@ test "every knock is answered, whichever tab is open and whichever door came bef
   tab.click("All rounds")
   expect tab.is_visible(css(".rounds")) and tab.count(css(".door-mark")) == 0
 }
+
+test "a number can be typed as people write it" {
+  set_time_limit(120s)
+  tab = open_stroll()
+  for (typed, house) in [
+    ("No. 12", "12"), ("13994", "13,994"), ("no12", "12"), ("13 994", "13,994"), (" 012 ", "12"),
+    ("No.\u{a0}13,994", "13,994"), ("NO. 4,294,967,295", "4,294,967,295"),
+  ] {
+    go_to(tab, typed)
+    expect words(tab, ".doorstep .muted") == "No. {house}" and not tab.is_visible(role(:alert))
+    expect tab.is_visible(css(".door-number", text: house))
+  }
+}
+
+test "a number that's badly written is refused, and the map stays where it is" {
+  set_time_limit(120s)
+  tab = open_stroll()
+  for typed in [
+    "1,5", "12,34", "1 5", ",7,", "1234,567", "1,234 567", "No.", "1.5", "No. 4,294,967,296",
+  ] {
+    go_to(tab, "58")
+    before = tab.bounding_box(css(".door-number", text: "58"))
+    go_to(tab, typed)
+    expect tab.is_visible(role(:alert)) and words(tab, ".doorstep .muted") == "No. 58"
+    expect tab.bounding_box(css(".door-number", text: "58")) == before
+  }
+}
