@@ -46,7 +46,27 @@ pub fn gossip_at(house: Address) -> Text {
   "Over my back fence, to the {hint.side.name}, is {name_at(hint.neighbor)} at {numbered(hint.neighbor)}. {habit}"
 }
 
-// Reads a number as people write it, with or without commas or spaces.
+const space = ascii_set(" ")
+
+// Reads a number as people write it: bare or grouped in threes, and perhaps after "No." or "No".
 pub fn read_address(text: Str) -> Address? {
-  Address.of(try text.replace(",", "").replace(" ", "").parse_digits(10))
+  plain = text.replace("\u{a0}", " ").lower_ascii()
+  trimmed = plain.trim_chars(space)
+  number = trimmed.strip_prefix("no.") else trimmed.strip_prefix("no") else trimmed
+  Address.of(try read_digits(number.trim_start_chars(space)))
+}
+
+fn read_digits(number: [u8]) -> Int? {
+  separator: u8 = if number.has(',') { ',' } else { ' ' }
+  if number.has(separator) and not is_in_threes(number, separator) { return none }
+  number.filter(byte => byte != separator).parse_digits(10)
+}
+
+// Counting from the right, the separators are just every fourth byte, and none comes first.
+fn is_in_threes(number: [u8], separator: u8) -> Bool {
+  for at, byte in number {
+    if (byte == separator) != ((number.size - at) % 4 == 0) { return false }
+  }
+
+  number.size % 4 != 0
 }
