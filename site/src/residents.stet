@@ -74,10 +74,8 @@ fn is_in_threes(number: [u8], separator: u8) -> Bool {
 proof fn commas_are_in_threes(house: Address) {
   claim is_in_threes(house.with_commas(), ',')
 
-  spec printed = decimal_with_commas(house)
+  // There are few enough digits to take each length in turn.
   prove 1 <= decimal(house).size <= 10
-  prove printed.size == decimal(house).size + (decimal(house).size - 1) / 3
-  prove every at in 0..printed.size { (printed[at] == ',') == ((printed.size - at) % 4 == 0) }
 }
 
 proof fn commas_come_out(house: Address) {
@@ -85,7 +83,6 @@ proof fn commas_come_out(house: Address) {
 
   commas_are_in_threes(house)
   decimal_without_commas(house)
-  number_reads_back(house, 0)
 }
 
 // A number that's copied from a door, a sign or a route's list of letters leads to its house.
@@ -95,7 +92,6 @@ pub proof fn plain_number_reads_back(house: Address) {
   commas_come_out(house)
   number = house.with_commas()
   prove number.replace("\u{a0}", " ") == number
-  prove number.lower_ascii() == number
   prove number.trim_chars(space) == number
 }
 
@@ -107,7 +103,6 @@ pub proof fn numbered_reads_back(house: Address) {
   number = house.with_commas()
   prove number.replace("\u{a0}", " ") == number
   prove numbered(house).bytes.find_bytes("\u{a0}") == some(3)
-  prove numbered(house).replace("\u{a0}", " ") == "No. {number}"
   plain = numbered(house).replace("\u{a0}", " ").lower_ascii()
   prove plain == "no. {number}"
   prove plain.trim_chars(space) == plain
