@@ -18,7 +18,7 @@
 .gate path { stroke: #5b3a1a; stroke-width: 2; stroke-linecap: round; }
 .gate.used rect { fill: #74abff; }
 
-.carrier { pointer-events: none; }
+.carrier, .numbers { pointer-events: none; }
 .halo { fill: #1f6be0; stroke: white; stroke-width: 3; }
 .face { fill: #f0c49a; }
 .cap { fill: #14224d; stroke: white; stroke-linejoin: round; }

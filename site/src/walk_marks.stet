@@ -8,6 +8,7 @@ import ./fences { Footpath }
 import ./game
 import ./residents { numbered }
 import ./scenery
+import ./signs { Signs }
 import ./survey
 import ./viewport
 import ./walk { Errand, Leg, Move, Walk }
@@ -63,6 +64,9 @@ pub view Marks(route: Walk) {
     </Marker>
   }
   <Carrier house={@legs.last()?.to else errand.start}/>
+
+  // The numbers go on top, since a footpath would hide the one that's north of it.
+  if viewport.is_at_doors { <g class="numbers"><Signs/></g> }
 }
 
 view Trail(legs: [Leg], kind: Literal) {

@@ -1,6 +1,6 @@
 import test_tabs { css, wait }
 
-import ./helpers { number_in, open_round, tap_on, the_map, words }
+import ./helpers { is_inside, number_in, open_round, tap_on, the_map, words }
 
 with test_tabs
 
@@ -125,4 +125,19 @@ test "wherever the pointer brings up a forecast, a click makes that move" {
 
     expect clicks > 0
   }
+}
+
+test "in a route round, doors have their numbers just when they're close enough to knock at" {
+  set_time_limit(120s)
+  tab = open_round(each("Garden gates", "The long way round", "Four corners", "Postmaster general"))
+  while number_in(words(tab, ".controls b")) > 5 {
+    expect tab.count(css(".door-number, .sign")) == 0
+    tab.press("+")
+  }
+
+  // Tab brings the first letter into view, and its own number is at its foot.
+  tab.press("tab")
+  plate = tab.bounding_box(css(".door-number", text: tab.texts(css(".bag b"))[0]))
+  expect plate.overlaps(tab.bounding_box(marker(1)))
+    and is_inside(plate, tab.bounding_box(the_map()))
 }
