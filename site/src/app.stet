@@ -16,6 +16,10 @@ fn tap(pixel: Point) {
   }
 }
 
+fn hold(pixel: Point) {
+  if game.play is :walking(attempt) { walk_marks.hold(attempt.route.errand, pixel) }
+}
+
 view Page() {
   <main class="game" class.light={not game.is_night} class.dark={game.is_night}>
     // The key scrolls the desk back to its top for each new screen.
@@ -27,7 +31,7 @@ view Page() {
         :walking(attempt) => <walk_desk.Panel attempt={attempt}/>
       }
     </div>
-    <CityMap on.tap={tap(value)}>
+    <CityMap is_held={game.is_held} on.tap={tap(value)} on.hold={hold(value)} on.release={game.hold(none)}>
       match game.play {
         :off_duty => <stroll.Marks/>
         :searching(search) => <search_screen.Marks search={search}/>

@@ -1,25 +1,13 @@
-import test_tabs { BoundingBox, BrowserTab, css, open_blank_tab, wait }
+import test_tabs { BoundingBox, BrowserTab, css, wait }
 
 import ./city { Address }
-import ./helpers { is_inside, knock_at, number_in, the_map, words }
+import ./helpers { is_inside, knock_at, number_in, open_on_phone, the_map, words }
 import ./residents { gossip_at, name_at }
 import ./rounds { Round }
 
 with test_tabs
 
 fn written(tab: BrowserTab) -> Address { number_in(words(tab, ".address")) }
-
-// A touch screen has larger buttons, which leave less room.
-fn open_on_phone(title: Str, width: Int, height: Int) -> BrowserTab {
-  tab = open_blank_tab()
-  tab.add_touch_screen()
-  tab.resize(width, height)
-  tab.set_reduced_motion(true)
-  tab.visit("/")
-  wait(100ms)
-  tab.click(css(".rounds strong", text: title))
-  tab
-}
 
 fn expect_readable(tab: BrowserTab) {
   wait(1s)

@@ -19,6 +19,9 @@ pub var screens_shown = 0
 // The move that the pointer or the focus is on.
 pub var considered: Move? = none
 
+// Whether a finger is being held on a marker.
+pub var is_held = false
+
 // The shortest walk, while it's shown in place of the player's.
 pub var answer: Walk? = none
 
@@ -57,6 +60,11 @@ pub fn knock(house: Address) {
 }
 
 pub fn consider(move: Move?) { @considered = move }
+
+pub fn hold(move: Move?) {
+  @considered = move
+  @is_held = move is not none
+}
 
 pub fn go(move: Move) {
   @considered = none

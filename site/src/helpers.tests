@@ -76,6 +76,24 @@ pub fn open_round(title: Str) -> BrowserTab {
   tab
 }
 
+// A touch screen has larger buttons, which leave less room.
+pub fn open_on_phone(title: Str, width: Int, height: Int) -> BrowserTab {
+  tab = open_blank_tab()
+  tab.add_touch_screen()
+  tab.resize(width, height)
+  tab.set_reduced_motion(true)
+  tab.visit("/")
+  wait(100ms)
+  tab.click(css(".rounds strong", text: title))
+  tab
+}
+
+// Puts a finger on the map, `aside` pixels to the right of the middle of something.
+pub fn finger_on(tab: BrowserTab, target: Str, aside: F64 = 0.0) {
+  (map, box) = (tab.bounding_box(the_map()), tab.bounding_box(target))
+  tab.finger_down(the_map(), box.x + box.width / 2.0 - map.x + aside, box.y + box.height / 2.0 - map.y)
+}
+
 pub fn is_inside(inner: BoundingBox, outer: BoundingBox) -> Bool {
   outer.x <= inner.x <= outer.x + outer.width - inner.width
     and outer.y <= inner.y <= outer.y + outer.height - inner.height

@@ -7,15 +7,46 @@ import ./city
 import ./scenery { Scenery }
 import ./viewport
 
-pub view CityMap(children: view(), on.tap: Point) {
+// It reports a finger that rests on it for half a second, and then that finger's release. If the
+// hold was put to use, as `is_held` says, the release isn't a tap.
+pub view CityMap(is_held: Bool, children: view(), on.tap: Point, on.hold: Point, on.release) {
   var pointers = gestures.Pointers.new()
   var taps = gestures.Taps.new()
 
+  fn press(event: PointerEvent) {
+    @pointers.press(event)
+    if event.touch and @pointers.count() == 1 {
+      hold(Point { x: event.x, y: event.y })
+    } else {
+      hold.stop()
+    }
+  }
+
+  action hold(pixel: Point) {
+    restart if running
+
+    await sleep(500ms)
+    await on.hold(pixel)
+  }
+
+  fn slide(event: PointerEvent) {
+    motion = @pointers.move(event) else return
+    hold.stop()
+    viewport.follow(motion)
+  }
+
   // The first half of a double click may move the map, so the second would land on the wrong house.
   fn lift(event: PointerEvent) {
-    if @pointers.lift(event) and not @taps.is_double(event) {
+    if @pointers.lift(event) and not is_held and not @taps.is_double(event) {
       tap(Point { x: event.x, y: event.y })
     }
+
+    release()
+  }
+
+  fn release() {
+    hold.stop()
+    if is_held { on.release() }
   }
 
   // A tap during a flight can't have been aimed.
@@ -42,10 +73,15 @@ pub view CityMap(children: view(), on.tap: Point) {
       tabindex="0"
       role="application"
       aria-label="Map. The arrow keys move, plus and minus zoom, and Enter taps the middle."
-      on.pointerdown={if event.button == 0 { @pointers.press(event) }}
-      on.pointermove={if @pointers.move(event) is some(motion) { viewport.follow(motion) }}
+      on.pointerdown={if event.button == 0 { press(event) }}
+      on.pointermove={slide(event)}
       on.pointerup={lift(event)}
-      on.pointercancel={@pointers.cancel(event)}
+      on.pointercancel={
+        @pointers.cancel(event)
+        release()
+      }
+      // A browser's own menu for a long press would cut a hold short.
+      on.contextmenu={if event.touch { event.prevent_default() }}
       on.wheel.prevent={viewport.follow(gestures.wheel(event, always_zooms: true))}
       on.keydown={press_key(event)}
     >

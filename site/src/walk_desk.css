@@ -15,3 +15,6 @@
 .practice { margin: 0; color: var(--post-red); font-weight: 700; }
 
 .forecast { padding: 0.5rem 0.75rem; border-radius: 0.5rem; background: #fff0a8; }
+
+/* A finger that's on the map can't scroll the desk. */
+.forecast.held { position: sticky; bottom: 0; margin: 0; box-shadow: 0 0 0.75rem #0005; }

@@ -41,7 +41,7 @@ pub view Panel(attempt: Attempt) {
   <Story/>
   <Bag route={route}/>
   if game.considered is some(move) and route.allows(move) {
-    <p class="forecast">
+    <p class="forecast" class.held={game.is_held}>
       "{describe(route.errand, move)}: " <b>{in_steps(route.leg_for(move).steps())}</b>
     </p>
   }

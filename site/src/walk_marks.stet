@@ -21,10 +21,16 @@ live marker_width =
 live marker_reach = 0.8 * @marker_width
 
 pub fn tap(errand: Errand, pixel: Point) {
+  if marker_at(errand, pixel) is some(move) { game.go(move) }
+}
+
+pub fn hold(errand: Errand, pixel: Point) { game.hold(marker_at(errand, pixel)) }
+
+fn marker_at(errand: Errand, pixel: Point) -> Move? {
   distances =
     errand.moves().map(move => (move, viewport.pixel_of(place_of(errand, move)).distance_to(pixel)))
-  (nearest, distance) = distances.min_by(pair => pair.1) else return
-  if distance <= max(@marker_reach, @marker_width / 2.0 + 15.0) { game.go(nearest) }
+  (nearest, distance) = try distances.min_by(pair => pair.1)
+  if distance <= max(@marker_reach, @marker_width / 2.0 + 15.0) { nearest } else { none }
 }
 
 pub fn describe(errand: Errand, move: Move) -> Text {
@@ -93,8 +99,8 @@ view Marker(errand: Errand, move: Move, children: view()) {
     role="button"
     tabindex="0"
     aria-label={describe(errand, move)}
-    on.pointerenter={game.consider(move)}
-    on.pointerleave={game.consider(none)}
+    on.pointerenter={if not event.touch { game.consider(move) }}
+    on.pointerleave={if not event.touch { game.consider(none) }}
     on.mousedown.prevent={Window.focus("map")}
     on.focus={
       game.consider(move)

@@ -1,6 +1,8 @@
 import test_tabs { css, wait }
 
-import ./helpers { is_inside, number_in, open_round, tap_on, the_map, words }
+import ./helpers {
+  finger_on, is_inside, number_in, open_on_phone, open_round, tap_on, the_map, words,
+}
 
 with test_tabs
 
@@ -140,4 +142,68 @@ test "in a route round, doors have their numbers just when they're close enough 
   plate = tab.bounding_box(css(".door-number", text: tab.texts(css(".bag b"))[0]))
   expect plate.overlaps(tab.bounding_box(marker(1)))
     and is_inside(plate, tab.bounding_box(the_map()))
+}
+
+test "case 8: a finger that's held on a marker shows its forecast, and makes no move" {
+  set_time_limit(120s)
+  tab = open_on_phone("Four corners", 375, 560)
+  (target, scrolled) = each((marker(7), 0.0), (marker(1), 1000.0))
+  tab.scroll_by(css(".desk"), 0.0, scrolled)
+  scores = tab.bounding_box(css(".scores"))
+  finger_on(tab, target)
+  wait(1s)
+  expect words(tab, ".forecast").starts_with(tab.name_of(target).replace("\u{a0}", " "))
+  expect is_inside(tab.bounding_box(css(".forecast")), tab.bounding_box(css(".desk")))
+  expect tab.bounding_box(css(".scores")) == scores
+  forecast = number_in(words(tab, ".forecast b"))
+
+  tab.finger_up()
+  expect words(tab, ".yours") == "0" and tab.count(css(".forecast, .preview")) == 0
+  tab.tap(target)
+  expect number_in(words(tab, ".yours")) == forecast
+}
+
+test "wherever a tap would count, a touch becomes a hold at half a second" {
+  set_time_limit(120s)
+  tab = open_round("The long way round")
+  (time, is_hold) = each((450ms, false), (500ms, true))
+  finger_on(tab, marker(6), aside: each(0.0, 30.0))
+  wait(time)
+  expect tab.is_visible(css(".forecast")) == is_hold
+  tab.finger_up()
+  wait(1s)
+  expect (words(tab, ".yours") == "0") == is_hold and tab.count(css(".forecast")) == 0
+}
+
+type Interruption = drag | pinch | cancel
+
+test "a drag, a pinch or a canceled touch is no hold, and leaves no forecast behind" {
+  set_time_limit(120s)
+  tab = open_round("The long way round")
+  for interruption in Interruption.all {
+    for time in [200ms, 1s] {
+      finger_on(tab, marker(6))
+      wait(time)
+      match interruption {
+        :drag => tab.finger_move(the_map(), 5.0, 5.0)
+        :pinch => tab.finger_down(the_map(), 5.0, 5.0, finger: 2)
+        :cancel => tab.cancel_touch()
+      }
+
+      wait(1s)
+      if time == 200ms { expect tab.count(css(".forecast")) == 0 }
+      if interruption == :pinch { tab.finger_up(finger: 2) }
+      if interruption != :cancel { tab.finger_up() }
+      expect words(tab, ".yours") == "0" and tab.count(css(".forecast")) == 0
+      tab.press_in(the_map(), "0")
+    }
+  }
+}
+
+test "away from any marker, a slow touch is still a tap" {
+  tab = open_round("First morning")
+  finger_on(tab, css(".door-number", text: "7"))
+  wait(1s)
+  tab.finger_up()
+  expect words(tab, ".doorstep .muted") == "No. 7"
 }
