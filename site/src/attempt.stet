@@ -39,7 +39,6 @@ pub fn Attempt.look(edit self) -> Walk {
 }
 
 pub fn Attempt.go(edit self, move: Move) {
-  require @route.errand.offers(move)
   claim @has_looked == old @has_looked and @is_practice == old @is_practice
 
   // No step that's taken after a look leads to stars.

@@ -28,9 +28,12 @@ fn is_interesting(errand: Errand, square: Square) -> Bool {
 
 // Where on the map a move's marker stands.
 pub fn place_of(errand: Errand, move: Move) -> Point {
+  require errand.offers(move)
+
   match move {
     :to_letter(at) => house_place(errand.letters[at])
     :over_path(at) => gate_place(errand.paths[at])
+    else => panic("it has no marker")
   }
 }
 

@@ -76,3 +76,11 @@ pub fn footpath(a: Address, b: Address) -> Footpath? {
 }
 
 pub fn Footpath.gap(self) -> Int { @high - @low }
+
+pub fn Footpath.other_end(self, end: Address) -> Address {
+  if end == @low { @high } else { @low }
+}
+
+pub spec fn Footpath.joins(self, a: Address, b: Address) -> Bool {
+  @low == min(a, b) and @high == max(a, b)
+}

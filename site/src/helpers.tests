@@ -2,6 +2,14 @@
 import test_tabs { BoundingBox, BrowserTab, css, open_blank_tab, wait }
 
 import ./city { Address }
+import ./districts { Square }
+import ./keys { Keys }
+import ./walk { Errand }
+
+// The errand of the ticket's cases 1 to 5, in round 11.
+pub fn asking_errand() -> Errand {
+  Errand { start: 392, letters: [308, 373, 418], paths: [], keys: Keys { count: 2, square: Square { x: 16, y: 0, width: 16 } } }
+}
 
 pub fn the_map() -> Text { css(".map > svg") }
 

@@ -69,9 +69,9 @@ view Bag(route: Walk) {
   <p class="position" role="status">"You're at " <b>{numbered(route.position())}</b></p>
   <ol class="bag">
     for at, house in route.errand.letters key at {
-      <li class.delivered={route.has_passed(house)}>
+      <li class.delivered={route.has_served(house)}>
         <span class="tag">
-          if route.has_passed(house) { "✓" } else { "{at + 1}" }
+          if route.has_served(house) { "✓" } else { "{at + 1}" }
         </span>
         <span>{name_at(house)}</span>
         <b>{house.with_commas()}</b>

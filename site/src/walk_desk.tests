@@ -98,6 +98,7 @@ test "letters are drawn on their houses, and footpaths on the hedge between thei
     (a, b) = match move {
       :to_letter(at) => (errand.letters[at], errand.letters[at])
       :over_path(at) => (errand.paths[at].low, errand.paths[at].high)
+      else => panic("it has no marker")
     }
 
     (from, to) = (city.plot_of(a), city.plot_of(b))
@@ -136,6 +137,7 @@ fn doors_passed(errand: Errand, from: Address, move: Move) -> List<Address> {
     :to_letter(at) => [errand.letters[at]]
     :over_path(at) =>
       [errand.paths[at].low, errand.paths[at].high].sorted_by(end => (end - from).abs())
+    else => panic("it has no marker")
   }
 
   var doors = List<Address>(), here = from

@@ -38,6 +38,7 @@ pub fn describe(errand: Errand, move: Move) -> Text {
     :to_letter(at) => "Letter for {numbered(errand.letters[at])}"
     :over_path(at) =>
       "Footpath between {numbered(errand.paths[at].low)} and {numbered(errand.paths[at].high)}"
+    else => panic("it has no marker")
   }
 }
 
@@ -66,6 +67,7 @@ pub view Marks(route: Walk) {
           is_delivered={@legs.any(leg => leg.passes(errand.letters[at]))}
         />
         :over_path(at) => <Gate path={errand.paths[at]} legs={@legs}/>
+        else => {}
       }
     </Marker>
   }
