@@ -31,7 +31,12 @@ view Page() {
         :walking(attempt) => <walk_desk.Panel attempt={attempt}/>
       }
     </div>
-    <CityMap is_held={game.is_held} on.tap={tap(value)} on.hold={hold(value)} on.release={game.hold(none)}>
+    <CityMap
+      is_held={game.is_held}
+      on.tap={tap(value)}
+      on.hold={hold(value)}
+      on.release={game.hold(none)}
+    >
       match game.play {
         :off_duty => <stroll.Marks/>
         :searching(search) => <search_screen.Marks search={search}/>

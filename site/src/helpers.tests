@@ -8,7 +8,12 @@ import ./walk { Errand }
 
 // The errand of the ticket's cases 1 to 5, in round 11.
 pub fn asking_errand() -> Errand {
-  Errand { start: 392, letters: [308, 373, 418], paths: [], keys: Keys { count: 2, square: Square { x: 16, y: 0, width: 16 } } }
+  Errand {
+    start: 392,
+    letters: [308, 373, 418],
+    paths: [],
+    keys: Keys { count: 2, square: Square { x: 16, y: 0, width: 16 } },
+  }
 }
 
 pub fn the_map() -> Text { css(".map > svg") }
@@ -99,7 +104,11 @@ pub fn open_on_phone(title: Str, width: Int, height: Int) -> BrowserTab {
 // Puts a finger on the map, `aside` pixels to the right of the middle of something.
 pub fn finger_on(tab: BrowserTab, target: Str, aside: F64 = 0.0) {
   (map, box) = (tab.bounding_box(the_map()), tab.bounding_box(target))
-  tab.finger_down(the_map(), box.x + box.width / 2.0 - map.x + aside, box.y + box.height / 2.0 - map.y)
+  tab.finger_down(
+    the_map(),
+    box.x + box.width / 2.0 - map.x + aside,
+    box.y + box.height / 2.0 - map.y,
+  )
 }
 
 pub fn is_inside(inner: BoundingBox, outer: BoundingBox) -> Bool {

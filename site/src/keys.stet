@@ -2,6 +2,7 @@
 import ./city { Address }
 import ./districts { Square }
 import ./fences { Footpath }
+import ./hilbert { Plot }
 
 must not panic
 
@@ -14,6 +15,17 @@ pub type Refusal = no_neighbor | outside | too_near | no_key
 pub type Crossing = by(Footpath) | refused(Refusal)
 
 pub fn Keys.cover(self, house: Address) -> Bool { @square.has(city.plot_of(house)) }
+
+pub fn Keys.houses(self) -> List<Address> {
+  var houses = List<Address>()
+  for y in @square.y..@square.y + @square.width {
+    for x in @square.x..@square.x + @square.width {
+      if city.house_at(Plot { x, y }) is some(house) { houses.push(house) }
+    }
+  }
+
+  houses
+}
 
 // `neighbor` is the very one in the hint at `house`, and is in the round and far enough away.
 pub spec fn Keys.fit(self, house: Address, neighbor: Address) -> Bool {

@@ -1,6 +1,7 @@
 // Finds the shortest walk for an errand, by Dijkstra's method. Two walks are at the same point if
 // they end at one house with the same letters left.
 import ./city { Address }
+import ./key_planner
 import ./walk { Errand, Move, Walk }
 
 // A move that could follow one of the walks that have been settled.
@@ -12,6 +13,7 @@ pub fn shortest(errand: Errand) -> Walk {
   // That no other walk is shorter is only tested.
   claim result.errand == errand and result.is_done()
 
+  if errand.keys is some(ring) { return key_planner.shortest(errand, ring) }
   var settled = List<Walk>(), seen = Set<(Address, List<Address>)>(), options = Heap<Option>()
   var current = Walk(errand)
   while not current.is_done() {
@@ -37,5 +39,5 @@ pub fn shortest(errand: Errand) -> Walk {
 }
 
 pub fn steps_by_street_alone(errand: Errand) -> Int {
-  shortest(Errand { ..errand, paths: [] }).steps()
+  shortest(Errand { ..errand, paths: [], keys: none }).steps()
 }
