@@ -6,6 +6,7 @@ import ./city { Address }
 import ./districts { Square }
 import ./fences { Footpath }
 import ./hilbert { Plot }
+import ./keys { Keys }
 import ./planner
 import ./walk { Errand, Move }
 
@@ -14,6 +15,34 @@ pub fn deal(square: Square, letters: Int, paths: Int, seed: Int) -> Errand {
   loop {
     errand = scatter(square, letters, paths, edit rng) else continue
     if is_interesting(errand, square) { return errand }
+  }
+}
+
+pub fn deal_with_keys(ring: Keys, letters: Size, seed: Int) -> Errand {
+  require ring.count > 0
+  claim result.keys == some(ring) and result.paths.is_empty() and result.letters.size == letters
+  claim ring.cover(result.start) and every house in result.letters { ring.cover(house) }
+  claim every at in 0..letters {
+    result.letters[at] != result.start and not result.letters[..at].has(result.letters[at])
+  }
+
+  var rng = random.new(seed)
+  houses = ring.houses()
+  loop {
+    var errand = Errand {
+      start: houses[rng.below(houses.size)],
+      letters: [],
+      paths: [],
+      keys: ring,
+    }
+
+    while errand.letters.size < letters {
+      house = houses[rng.below(houses.size)]
+      if house != errand.start and not errand.letters.has(house) { errand.letters.push(house) }
+    }
+
+    short_of_a_key = Errand { ..errand, keys: Keys { ..ring, count: ring.count - 1 } }
+    if planner.shortest(errand).steps() < planner.shortest(short_of_a_key).steps() { return errand }
   }
 }
 

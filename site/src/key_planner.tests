@@ -1,6 +1,7 @@
 import random
 
 import ./districts { Square }
+import ./errands
 import ./helpers { asking_errand }
 import ./hilbert { Plot }
 import ./planner
@@ -117,4 +118,18 @@ test "it can pay to come back over a footpath against its hint" {
   ring = Keys { count: 1, square: long_way }
   best = shortest(Errand { start: 287, letters: [266, 295], paths: [], keys: ring }, ring)
   expect best.legs.map(leg => leg.to) == [266, 287, 295] and best.steps() == 10
+}
+
+test "a full-sized deal's fewest possible is the fewest, and it needs every key" {
+  set_time_limit(300s)
+  (square, letters, count) = each((long_way, 3, 2), (four_corners, 4, 3))
+  errand = errands.deal_with_keys(Keys { count, square }, letters, each(0..6))
+  fewest = planner.shortest(errand).steps()
+  expect fewest == fewest_steps(errand.start, errand.letters, count, square)
+  expect fewest < fewest_steps(errand.start, errand.letters, count - 1, square)
+}
+
+test "whatever the seed, a deal takes more steps with one key fewer" (seed: u32) {
+  errand = errands.deal_with_keys(Keys { count: 2, square: long_way }, 3, seed)
+  expect planner.shortest(errand).steps() < fewest_steps(errand.start, errand.letters, 1, long_way)
 }

@@ -17,6 +17,8 @@ pub type Crossing = by(Footpath) | refused(Refusal)
 pub fn Keys.cover(self, house: Address) -> Bool { @square.has(city.plot_of(house)) }
 
 pub fn Keys.houses(self) -> List<Address> {
+  claim every house in result { @cover(house) }
+
   var houses = List<Address>()
   for y in @square.y..@square.y + @square.width {
     for x in @square.x..@square.x + @square.width {
