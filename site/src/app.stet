@@ -4,20 +4,23 @@ import ./home { Home }
 import ./map { CityMap }
 import ./round_parts { Heading }
 import ./search_screen
+import ./sorting_office { ByChance, SortingOffice }
 import ./stroll
 import ./walk_desk
 import ./walk_marks
+
+with SortingOffice = ByChance {}
 
 fn tap(pixel: Point) {
   match game.play {
     :off_duty => stroll.tap(pixel)
     :searching(search) => search_screen.tap(search, pixel)
-    :walking(attempt) => walk_marks.tap(attempt.route.errand, pixel)
+    :walking(attempt) => walk_marks.tap(attempt.route, pixel)
   }
 }
 
 fn hold(pixel: Point) {
-  if game.play is :walking(attempt) { walk_marks.hold(attempt.route.errand, pixel) }
+  if game.play is :walking(attempt) { walk_marks.hold(attempt.route, pixel) }
 }
 
 view Page() {

@@ -6,9 +6,10 @@ import ./errands
 import ./progress
 import ./rounds { Round }
 import ./search { Search }
+import ./sorting_office { SortingOffice }
 import ./stroll
 import ./viewport
-import ./walk { Move, Walk }
+import ./walk { Errand, Move, Walk }
 
 pub type Play = off_duty | searching(Search) | walking(Attempt)
 
@@ -29,6 +30,7 @@ pub var answer: Walk? = none
 pub var stride = 1.0
 
 pub live is_night = @round.is_night and @play is not :off_duty
+pub live has_keys = @round.plan() is :with_keys(_, _)
 
 pub fn start(chosen: Round) {
   seed = Random.below(1_000_000_000)
@@ -36,6 +38,10 @@ pub fn start(chosen: Round) {
   @play = match chosen.plan() {
     :search(beat, bag) => :searching(search.deal(beat, bag, seed))
     :route(square, letters, paths) => :walking(Attempt(errands.deal(square, letters, paths, seed)))
+    :with_keys(ring, letters) => {
+      bag = SortingOffice.deal(ring, letters, seed)
+      :walking(Attempt(Errand { start: bag.start, letters: bag.letters, paths: [], keys: ring }))
+    }
   }
 
   @screens_shown += 1
@@ -69,10 +75,11 @@ pub fn hold(move: Move?) {
 pub fn go(move: Move) {
   @considered = none
   if edit @play is :walking(current) and current.route.allows(move) {
-    steps = current.route.leg_for(move).steps()
+    leg = current.route.leg_for(move)
     current.go(move)
     if current.stars() is some(earned) { progress.record(@round, earned) }
-    animate_stride(steps)
+    animate_stride(leg.steps())
+    if @has_keys { viewport.reveal_door(leg.to) }
   }
 }
 
@@ -106,6 +113,9 @@ pub fn toggle_answer() {
     @answer = none
   } else if edit @play is :walking(current) {
     @answer = current.look()
+
+    // A walk with keys ends down among the doors, where little of the shortest would show.
+    if @has_keys { viewport.fly_to(@round.square()) }
   }
 }
 

@@ -4,6 +4,7 @@ import test_tabs { BoundingBox, BrowserTab, css, open_blank_tab, wait }
 import ./city { Address }
 import ./districts { Square }
 import ./keys { Keys }
+import ./sorting_office { Mailbag, SortingOffice }
 import ./walk { Errand }
 
 // The errand of the ticket's cases 1 to 5, in round 11.
@@ -15,6 +16,18 @@ pub fn asking_errand() -> Errand {
     keys: Keys { count: 2, square: Square { x: 16, y: 0, width: 16 } },
   }
 }
+
+// Deals just these letters, in a round with keys.
+pub data Dealt { start: Address, letters: List<Address> }
+
+pub Dealt is SortingOffice {
+  fn deal(self, _ring: Keys, letters: Size, _seed: Int) -> Mailbag {
+    expect letters == @letters.size
+    Mailbag { start: @start, letters: @letters }
+  }
+}
+
+pub const asking = Dealt { start: 392, letters: [308, 373, 418] }
 
 pub fn the_map() -> Text { css(".map > svg") }
 
@@ -81,6 +94,12 @@ pub fn find(tab: BrowserTab, house: Int) {
   }
 
   tap_door(tab, house)
+}
+
+// Goes up to see the whole round, and then follows the signs.
+pub fn walk_to(tab: BrowserTab, house: Int) {
+  tab.press_in(the_map(), "0")
+  find(tab, house)
 }
 
 pub fn open_round(title: Str) -> BrowserTab {

@@ -16,6 +16,10 @@ test "every round can be dealt and finished" {
       errand = errands.deal(square, letters, paths, seed)
       expect planner.shortest(errand).steps() < planner.steps_by_street_alone(errand)
     }
+    :with_keys(ring, letters) => {
+      errand = errands.deal_with_keys(ring, letters, seed)
+      expect planner.shortest(errand).keys_left() == 0
+    }
   }
 }
 
@@ -37,4 +41,5 @@ test "a route round's markers can all be tapped, and its best walk needs footpat
 }
 
 // Each round leads to the next, and the last to none.
-expect Round.all.map(round => round.next()?.number() else 0) == [2, 3, 4, 5, 6, 7, 8, 9, 10, 0]
+expect Round.all.map(round => round.next()?.number() else 0)
+  == [2, 3, 4, 5, 6, 7, 8, 9, 10, 11, 12, 0]

@@ -52,13 +52,25 @@ view Sign(district: District) {
   </g>
 }
 
+// How far a door's plate is below the middle of its house, in pixels.
+live plate_top = viewport.scale * 0.21
+
+// The plate has to fit across its plot, and between the house and the plot's southern edge.
+fn plate_em(digits: Str) -> F64 { min(viewport.scale * min(0.9 / ems(digits), 0.2), 17.0) }
+
+pub fn is_on_door_number(pixel: camera.Point) -> Bool {
+  house = viewport.house_under(pixel) else return false
+  (digits, middle) = (house.with_commas(), viewport.pixel_of(camera.middle_of(city.plot_of(house))))
+  viewport.is_at_doors
+    and (pixel.x - middle.x).abs() <= plate_em(digits) * ems(digits) / 2.0
+    and 0.0 <= pixel.y - middle.y - @plate_top <= plate_em(digits) * 20.0 / 15.0
+}
+
 pub view DoorNumber(house: Int) {
   digits = house.with_commas()
+  size = plate_em(digits)
 
-  // The plate has to fit across its plot, and between the house and the plot's southern edge.
-  size = min(viewport.scale * min(0.9 / ems(digits), 0.2), 17.0)
-
-  <g class="door-number" transform="translate(0 {viewport.scale * 0.21}) scale({size / 15.0})">
+  <g class="door-number" transform="translate(0 {@plate_top}) scale({size / 15.0})">
     <rect x={-7.5 * ems(digits)} width={15.0 * ems(digits)} height="20" rx="4"/>
     <text y="15">{digits}</text>
   </g>

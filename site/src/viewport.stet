@@ -96,6 +96,12 @@ pub fn reveal_neighbor(house: Address) {
   if @bounds.has(city.plot_of(hint.neighbor)) and not is_in_view(hint.neighbor) { center_on(house) }
 }
 
+// Follows the player to a door. From close by, that shows the neighbor in its hint too.
+pub fn reveal_door(house: Address) {
+  bring_into_view(camera.middle_of(city.plot_of(house)), 0.0)
+  if @is_at_doors { reveal_neighbor(house) }
+}
+
 // Pans to a place, unless it's on the screen with `room` pixels to spare.
 pub fn bring_into_view(place: Point, room: F64) {
   pixel = @landing.pixel_of(place, @frame)

@@ -1,11 +1,12 @@
 // The desk during a route round.
 import ./attempt { Attempt }
 import ./game
+import ./key_desk { FenceButton, KeysLeft, Resident }
 import ./planner
 import ./residents { name_at, numbered }
 import ./round_parts { Result, Story }
 import ./walk { Walk }
-import ./walk_marks { describe }
+import ./walk_marks { describe, marked }
 
 fn in_steps(count: Int) -> Text {
   if count == 1 { "1 step" } else { "{count.with_commas()} steps" }
@@ -23,6 +24,8 @@ pub view Panel(attempt: Attempt) {
     <p id="price" class="price">
       "Once you've seen the shortest, later walks with these letters earn no stars."
     </p>
+  } else if game.has_keys {
+    <Bag route={route}/>
   }
   <div class="row">
     if route.is_done() {
@@ -30,19 +33,27 @@ pub view Panel(attempt: Attempt) {
         if game.answer is none { "Show the shortest" } else { "Show mine" }
       </button>
     } else {
+      if game.has_keys { <FenceButton route={route}/> }
       <button disabled={route.legs.is_empty()} on.click={game.undo()}>"Undo"</button>
     }
     <button disabled={route.legs.is_empty()} on.click={game.start_over()}>"Start over"</button>
   </div>
+  if game.has_keys {
+    if not route.is_done() { <KeysLeft route={route}/> }
+    <Resident route={route}/>
+  }
   if route.is_done() { return }
   if attempt.is_practice {
     <p class="practice" role="status">"This walk is practice, since you've seen the shortest."</p>
   }
   <Story/>
-  <Bag route={route}/>
+  if not game.has_keys {
+    <p class="position" role="status">"You're at " <b>{numbered(route.position())}</b></p>
+    <Bag route={route}/>
+  }
   if game.considered is some(move) and route.allows(move) {
     <p class="forecast" class.held={game.is_held}>
-      "{describe(route.errand, move)}: " <b>{in_steps(route.leg_for(move).steps())}</b>
+      "{describe(marked(route), move)}: " <b>{in_steps(route.leg_for(move).steps())}</b>
     </p>
   }
 }
@@ -66,7 +77,6 @@ view Outcome(attempt: Attempt) {
 }
 
 view Bag(route: Walk) {
-  <p class="position" role="status">"You're at " <b>{numbered(route.position())}</b></p>
   <ol class="bag">
     for at, house in route.errand.letters key at {
       <li class.delivered={route.has_served(house)}>

@@ -2,6 +2,7 @@
 import ./camera { Point }
 import ./city { Address }
 import ./districts
+import ./doorstep { DoorMark }
 import ./drawing
 import ./errands { house_place, place_of }
 import ./fences { Footpath }
@@ -14,23 +15,50 @@ import ./viewport
 import ./walk { Errand, Leg, Move, Walk }
 
 // In pixels. A marker suits the size of the map from high up, and grows with the houses close by.
-live marker_width =
+// Where doors are knocked at, it leaves room to tap those on either side.
+live marker_width = if game.has_keys and viewport.is_at_doors {
+  viewport.scale * 0.45
+} else {
   max(viewport.scale * 0.7, max(min(viewport.frame.width, viewport.frame.height) / 21.0, 26.0))
-
-// How far a marker's corners are from its middle, once it has grown under the pointer.
-live marker_reach = 0.8 * @marker_width
-
-pub fn tap(errand: Errand, pixel: Point) {
-  if marker_at(errand, pixel) is some(move) { game.go(move) }
 }
 
-pub fn hold(errand: Errand, pixel: Point) { game.hold(marker_at(errand, pixel)) }
+// How far from a marker's middle a tap counts. That takes in its corners, once it has grown under
+// the pointer. With keys, a tap beside a footpath has its own meaning, so it ends at the circle.
+live marker_reach = if game.has_keys {
+  1.25 * 19.0 / 40.0 * @marker_width
+} else {
+  max(0.8 * @marker_width, @marker_width / 2.0 + 15.0)
+}
 
-fn marker_at(errand: Errand, pixel: Point) -> Move? {
-  distances =
-    errand.moves().map(move => (move, viewport.pixel_of(place_of(errand, move)).distance_to(pixel)))
-  (nearest, distance) = try distances.min_by(pair => pair.1)
-  if distance <= max(@marker_reach, @marker_width / 2.0 + 15.0) { nearest } else { none }
+pub fn tap(route: Walk, pixel: Point) {
+  if marker_at(route, pixel) is some(move) { return game.go(move) }
+  ring = route.errand.keys else return
+  house = viewport.house_under(pixel) else return
+  if not ring.cover(house) { return }
+  if viewport.is_at_doors { game.go(:to_door(house)) } else { viewport.dive_toward(house) }
+}
+
+pub fn hold(route: Walk, pixel: Point) { game.hold(marker_at(route, pixel)) }
+
+// The letters and footpaths that have markers.
+pub fn marked(route: Walk) -> Errand {
+  if route.errand.keys is none { return route.errand }
+  Errand { ..route.errand, letters: [], paths: route.paths() }
+}
+
+fn marker_at(route: Walk, pixel: Point) -> Move? {
+  if route.is_done() or game.has_keys and signs.is_on_door_number(pixel) { return none }
+  errand = marked(route)
+  in_reach = errand.moves()
+    .map(move => (move, viewport.pixel_of(place_of(errand, move)).distance_to(pixel)))
+    .filter(pair => pair.1 <= @marker_reach)
+
+  // A player's own footpaths may overlap, and then it's the one that was forecast.
+  if game.has_keys and in_reach.any(pair => some(pair.0) == game.considered) {
+    return game.considered
+  }
+
+  in_reach.min_by(pair => pair.1).map(pair => pair.0)
 }
 
 pub fn describe(errand: Errand, move: Move) -> Text {
@@ -53,28 +81,46 @@ fn walked(legs: [Leg], part: F64) -> List<Leg> {
 pub view Marks(route: Walk) {
   live legs = game.answer?.legs else walked(route.legs, game.stride)
 
-  errand = route.errand
+  errand = marked(game.answer else route)
 
   <Trail legs={@legs} kind={if game.answer is none { "walked" } else { "answer" }}/>
   if game.considered is some(move) and route.allows(move) {
     <Trail legs={[route.leg_for(move)]} kind="preview"/>
   }
-  for position, move in errand.moves() key position {
-    <Marker errand={errand} move={move}>
-      match move {
-        :to_letter(at) => <LetterPin
-          number={at + 1}
-          is_delivered={@legs.any(leg => leg.passes(errand.letters[at]))}
-        />
-        :over_path(at) => <Gate path={errand.paths[at]} legs={@legs}/>
-        else => {}
-      }
-    </Marker>
-  }
-  <Carrier house={@legs.last()?.to else errand.start}/>
+  if game.has_keys { <Bearings route={route}/> }
+  <g class.with-keys={game.has_keys}>
+    for position, move in errand.moves() key position {
+      <Marker errand={errand} move={move}>
+        match move {
+          :to_letter(at) => <LetterPin
+            number={at + 1}
+            is_delivered={@legs.any(leg => leg.passes(errand.letters[at]))}
+          />
+          :over_path(at) => <Gate path={errand.paths[at]} legs={@legs}/>
+          else => {}
+        }
+      </Marker>
+    }
+    <Carrier house={@legs.last()?.to else errand.start}/>
 
-  // The numbers go on top, since a footpath would hide the one that's north of it.
-  if viewport.is_at_doors { <g class="numbers"><Signs/></g> }
+    // The numbers go on top, since a footpath would hide the one that's north of it.
+    if viewport.is_at_doors { <g class="numbers"><Signs/></g> }
+  </g>
+}
+
+// What a player who has to find the doors goes by. The signs would hide some of the shortest.
+view Bearings(route: Walk) {
+  if game.answer is none {
+    <DoorMark house={route.position()}>
+      if not viewport.is_at_doors { <Signs/> }
+    </DoorMark>
+  }
+  for at, house in route.errand.letters key at {
+    if not route.has_served(house) { continue }
+    <g transform={standing_at(house_place(house))}>
+      <LetterPin number={at + 1} is_delivered={true}/>
+    </g>
+  }
 }
 
 view Trail(legs: [Leg], kind: Literal) {

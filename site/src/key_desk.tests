@@ -1,0 +1,153 @@
+import test_tabs { BrowserTab, css, wait }
+
+import ./helpers {
+  Dealt, asking, asking_errand, number_in, open_game, open_round, tap_on, walk_to, words,
+}
+import ./planner
+import ./residents
+import ./sorting_office { SortingOffice }
+
+with test_tabs
+
+// Where the player is, their steps and their keys, as the desk has them.
+fn standing(tab: BrowserTab) -> (Int, Int, Int) {
+  (
+    number_in(words(tab, ".doorstep .muted")),
+    number_in(words(tab, ".yours")),
+    number_in(words(tab, ".keys b")),
+  )
+}
+
+fn footpath(low: Int, high: Int) -> Text {
+  "Footpath between No.\u{a0}{low.with_commas()} and No.\u{a0}{high.with_commas()}"
+}
+
+fn go_over_from(tab: BrowserTab, house: Int) {
+  walk_to(tab, house)
+  tab.click("Over the fence")
+}
+
+fn walk_as_in_case_1(tab: BrowserTab) {
+  walk_to(tab, 378)
+  expect standing(tab) == (378, 14, 2)
+  tab.click("Over the fence")
+  expect standing(tab) == (303, 15, 1)
+  walk_to(tab, 308)
+  expect standing(tab) == (308, 20, 1)
+  tab.click("Show all")
+  tap_on(tab, footpath(303, 378))
+  expect standing(tab) == (378, 26, 1)
+  walk_to(tab, 373)
+  expect standing(tab) == (373, 31, 1)
+  go_over_from(tab, 363)
+  expect standing(tab) == (404, 42, 0)
+  walk_to(tab, 418)
+  expect words(tab, ".yours") == "56"
+}
+
+fn saved_stars() -> Int { open_game().count(css(".rounds li:nth-child(11) .earned")) }
+
+test "case 1: two keys and a footpath crossed twice earn three stars" with SortingOffice = asking {
+  set_time_limit(120s)
+  tab = open_round("Ask your way")
+  expect words(tab, ".fewest") == "56" and standing(tab) == (392, 0, 2)
+  expect tab.texts(css(".bag b")) == ["308", "373", "418"]
+  expect tab.texts(css(".bag .tag + span")) == asking.letters.map(residents.name_at)
+  expect tab.count(css(".sign")) == 4 and tab.count(css(".pin, .marker, .postcode")) == 0
+  expect not tab.is_visible("Back on track")
+
+  walk_as_in_case_1(tab)
+  expect words(tab, ".result p")
+    == "Nobody could do it in fewer. By the street alone, it takes 136 steps."
+  expect saved_stars() == 3
+}
+
+test "case 2: a door that's passed keeps its letter in the bag, and stays unmarked"
+    with SortingOffice = asking {
+  set_time_limit(120s)
+  tab = open_round("Ask your way")
+  walk_to(tab, 308)
+  expect standing(tab) == (308, 84, 2) and words(tab, ".remark") == "“For me? Thank you!”"
+  walk_to(tab, 418)
+  expect standing(tab) == (418, 194, 2)
+  expect tab.texts(css(".bag .tag")) == ["✓", "2", "✓"] and tab.texts(css(".pin")) == ["✓", "✓"]
+  walk_to(tab, 373)
+  expect words(tab, ".yours") == "239" and tab.count(css(".result .earned")) == 1
+
+  walk_to(tab, 378)
+  expect words(tab, ".yours") == "239" and words(tab, ".doorstep .muted") == "No. 373"
+  expect not tab.is_visible("Over the fence")
+}
+
+test "case 3: the button follows the hint, and the marker leads back for nothing"
+    with SortingOffice = asking {
+  set_time_limit(120s)
+  tab = open_round("Ask your way")
+  for (house, neighbor, why) in [
+    (267, 286, "under 20 doors away"),
+    (272, 197, "outside the round"),
+  ] {
+    walk_to(tab, house)
+    expect number_in(words(tab, ".gossip")) == neighbor and tab.is_disabled("Over the fence")
+    expect words(tab, "#fence-note") == "That neighbor is {why}."
+  }
+
+  go_over_from(tab, 287)
+  expect standing(tab) == (266, 146, 1) and number_in(words(tab, ".gossip")) == 309
+  tab.click("Over the fence")
+  expect standing(tab) == (309, 147, 0)
+  tab.click("Undo")
+  tap_on(tab, footpath(266, 287))
+  expect standing(tab) == (287, 147, 1)
+}
+
+test "case 4: an open footpath needs no key, and an undo gives its key back"
+    with SortingOffice = asking {
+  set_time_limit(120s)
+  tab = open_round("Ask your way")
+  for house in [378, 363] { go_over_from(tab, house) }
+  expect standing(tab) == (404, 76, 0)
+  walk_to(tab, 403)
+  expect tab.is_disabled("Over the fence")
+    and words(tab, "#fence-note") == "You have no key for this fence."
+  go_over_from(tab, 404)
+  expect standing(tab) == (363, 79, 0)
+    and words(tab, "#fence-note") == "This footpath is open already."
+
+  for _ in 0..4 { tab.click("Undo") }
+  expect standing(tab) == (363, 75, 1) and number_in(words(tab, ".gossip")) == 404
+  expect tab.count(css(".marker")) == 1 and tab.is_visible(footpath(303, 378))
+  tab.click("Start over")
+  expect standing(tab) == (392, 0, 2) and tab.count(css(".marker")) == 0
+}
+
+test "case 5: the shortest has its own footpaths, and copying it is practice"
+    with SortingOffice = asking {
+  set_time_limit(120s)
+  tab = open_round("Ask your way")
+  for house in [418, 373, 308] { walk_to(tab, house) }
+  expect words(tab, ".yours") == "136" and tab.count(css(".result .earned")) == 1
+  tab.click("Show the shortest")
+  expect tab.count(css(".marker")) == 2
+  for path in planner.shortest(asking_errand()).paths() {
+    expect tab.is_visible(footpath(path.low, path.high))
+  }
+
+  // The walk ended at a door, but all of the shortest is in view. Its markers make no move.
+  expect tab.is_disabled("Show all")
+  tap_on(tab, footpath(303, 378))
+  tab.click("Show mine")
+  expect tab.count(css(".marker")) == 0 and words(tab, ".yours") == "136"
+  tab.click("Start over")
+  expect standing(tab) == (392, 0, 2) and tab.count(css(".marker")) == 0
+
+  walk_as_in_case_1(tab)
+  expect tab.has_text(css(".result"), "That was practice") and saved_stars() == 1
+}
+
+test "case 7: going over the fence can be the first move, and delivers a letter"
+    with SortingOffice = Dealt { start: 378, letters: [303, 373, 418] } {
+  tab = open_round("Ask your way")
+  tab.click("Over the fence")
+  expect standing(tab) == (303, 1, 1) and tab.texts(css(".bag .tag")) == ["✓", "2", "3"]
+}
