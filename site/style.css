@@ -59,5 +59,5 @@
   .game { position: relative; }
   .game .desk > header { position: absolute; grid-area: map; inset: auto 8rem 0 0.5rem; height: 3rem; }
   .game:has(.desk > header) .controls > span { display: none; }
-  .desk:has(.envelope) { gap: 0.2rem; padding: 0.25rem 0.5rem; }
+  .desk:has(.envelope, .keys) { gap: 0.2rem; padding: 0.25rem 0.5rem; }
 }

@@ -1,7 +1,7 @@
 import test_tabs { BoundingBox, BrowserTab, css, wait }
 
 import ./city { Address }
-import ./helpers { is_inside, knock_at, number_in, open_on_phone, the_map, words }
+import ./helpers { is_inside, knock_at, number_in, open_on_phone, the_map, upright_screens, words }
 import ./residents { gossip_at, name_at }
 import ./rounds { Round }
 
@@ -40,12 +40,6 @@ fn wordiest(round: Round) -> Address {
   houses = List.filled_by(4096, at => Address(beat.first() + at * 1_048_573 % count))
   houses.max_by(house => gossip_at(house).size + name_at(house).size) else panic("it has houses")
 }
-
-// These include the screens on either side of each change of layout.
-const upright_screens = [
-  (375, 560), (560, 560), (375, 768), (375, 769), (390, 700), (430, 932), (800, 800), (801, 801),
-  (768, 1024), (1080, 1920),
-]
 
 test "on any upright screen, even the longest answer can be read, and leaves the map clear" {
   set_time_limit(120s)

@@ -65,6 +65,11 @@ pub fn knock(house: Address) {
   }
 }
 
+// On an upright screen, the letters and the resident's answer all fit at the top of the desk.
+pub fn show_hint() {
+  if Window.matches_media("(orientation: portrait)") { Window.scroll("desk", 0, 0) }
+}
+
 pub fn consider(move: Move?) { @considered = move }
 
 pub fn hold(move: Move?) {
@@ -79,7 +84,10 @@ pub fn go(move: Move) {
     current.go(move)
     if current.stars() is some(earned) { progress.record(@round, earned) }
     animate_stride(leg.steps())
-    if @has_keys { viewport.reveal_door(leg.to) }
+    if @has_keys {
+      viewport.reveal_door(leg.to)
+      show_hint()
+    }
   }
 }
 
@@ -101,11 +109,13 @@ action animate_stride(steps: Int) {
 pub fn undo() {
   clear_route_marks()
   if edit @play is :walking(current) { current.undo() }
+  if @has_keys { show_hint() }
 }
 
 pub fn start_over() {
   clear_route_marks()
   if edit @play is :walking(current) { current.start_over() }
+  if @has_keys { show_hint() }
 }
 
 pub fn toggle_answer() {

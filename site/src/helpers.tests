@@ -108,6 +108,12 @@ pub fn open_round(title: Str) -> BrowserTab {
   tab
 }
 
+// These include the screens on either side of each change of layout.
+pub const upright_screens = [
+  (375, 560), (560, 560), (375, 768), (375, 769), (390, 700), (430, 932), (800, 800), (801, 801),
+  (768, 1024), (1080, 1920),
+]
+
 // A touch screen has larger buttons, which leave less room.
 pub fn open_on_phone(title: Str, width: Int, height: Int) -> BrowserTab {
   tab = open_blank_tab()

@@ -1,3 +1,7 @@
 .keys { display: flex; flex-wrap: wrap; align-items: center; gap: 0 0.6rem; margin: 0; }
 .keys b { display: flex; align-items: center; gap: 0.3rem; color: var(--post-red); }
 .keys span { font-size: 0.85rem; }
+
+@media (max-width: 50rem) and (orientation: portrait) {
+  .keys, .keys span { font-size: 0.8rem; line-height: 1.2; }
+}

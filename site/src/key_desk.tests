@@ -1,10 +1,13 @@
 import test_tabs { BrowserTab, css, wait }
 
+import ./city { Address }
 import ./helpers {
-  Dealt, asking, asking_errand, number_in, open_game, open_round, tap_on, walk_to, words,
+  Dealt, asking, asking_errand, is_inside, number_in, open_game, open_on_phone, open_round, tap_on,
+  the_map, upright_screens, walk_to, words,
 }
 import ./planner
 import ./residents
+import ./rounds { Round }
 import ./sorting_office { SortingOffice }
 
 with test_tabs
@@ -150,4 +153,68 @@ test "case 7: going over the fence can be the first move, and delivers a letter"
   tab = open_round("Ask your way")
   tab.click("Over the fence")
   expect standing(tab) == (303, 1, 1) and tab.texts(css(".bag .tag")) == ["✓", "2", "3"]
+}
+
+const across_the_city = Dealt {
+  start: 2_147_483_588,
+  letters: [715_827_872, 715_827_900, 2_147_483_650, 3_579_139_453],
+}
+
+fn expect_readable(tab: BrowserTab) {
+  wait(1s)
+  desk = tab.bounding_box(css(".desk"))
+  for part in [".scores", ".bag li", ".desk .row button", ".keys", ".doorstep p"] {
+    for box in tab.bounding_boxes(css(part)) { expect is_inside(box, desk) }
+  }
+
+  expect not tab.overflows_horizontally(css(".desk, .bag li"))
+}
+
+test "case 6: on a phone, the hint, the button, the keys and the numbers all show"
+    with SortingOffice = across_the_city {
+  set_time_limit(120s)
+  tab = open_on_phone("The keys to the city", 375, 560)
+  walk_to(tab, 2_147_483_587)
+  expect words(tab, ".fewest") == "77" and standing(tab) == (2_147_483_587, 1, 3)
+  expect number_in(words(tab, ".gossip")) == 715_827_902 and tab.is_enabled("Over the fence")
+  expect words(tab, ".bag b") == "715,827,872 715,827,900 2,147,483,650 3,579,139,453"
+  expect_readable(tab)
+}
+
+// Round 12's houses, starting with those whose residents take the most room.
+fn wordiest() -> List<Address> {
+  :with_keys(ring, _) = Round.keys_to_the_city.plan() else panic("it has keys")
+  ring.houses().sorted_by(house => -residents.gossip_at(house).size - residents.name_at(house).size)
+}
+
+test "on any upright screen, even the longest answer leaves everything readable"
+    with SortingOffice = Dealt { start: 715_827_872, letters: wordiest()[..4] } {
+  set_time_limit(120s)
+  tab = open_on_phone("The keys to the city", 375, 560)
+  for house in wordiest()[..3] {
+    walk_to(tab, house)
+    for (width, height) in upright_screens {
+      tab.resize(width, height)
+      expect_readable(tab)
+      map = tab.bounding_box(the_map())
+      expect not tab.bounding_boxes(css(".desk *")).any(box => box.overlaps(map))
+    }
+  }
+}
+
+test "each kind of move, and taking one back, brings the hint into view"
+    with SortingOffice = across_the_city {
+  set_time_limit(120s)
+  tab = open_on_phone("The keys to the city", 375, 560)
+  for step in ["knock", "Over the fence", "marker", "Undo", "Start over"] {
+    tab.scroll_by(css(".desk"), 0.0, 40.0)
+    expect not is_inside(tab.bounding_box(css(".bag")), tab.bounding_box(css(".desk")))
+    match step {
+      "knock" => walk_to(tab, 2_147_483_587)
+      "marker" => tab.tap(footpath(715_827_902, 2_147_483_587))
+      else => tab.tap(step)
+    }
+
+    expect_readable(tab)
+  }
 }

@@ -17,9 +17,7 @@ pub fn tap(search: Search, pixel: Point) {
   if search.letter() is none { return }
   game.knock(house)
   viewport.reveal_neighbor(house)
-
-  // On an upright screen, the letter and the answer both fit at the top of the desk.
-  if Window.matches_media("(orientation: portrait)") { Window.scroll("desk", 0, 0) }
+  game.show_hint()
 }
 
 pub view Marks(search: Search) {

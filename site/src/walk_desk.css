@@ -18,3 +18,17 @@
 
 /* A finger that's on the map can't scroll the desk. */
 .forecast.held { position: sticky; bottom: 0; margin: 0; box-shadow: 0 0 0.75rem #0005; }
+
+/* With keys, the hint has to fit below these. */
+@media (max-width: 50rem) and (orientation: portrait) {
+  .scores.tight { display: flex; justify-content: space-between; padding: 0 0.5rem; }
+  .scores.tight div { display: flex; align-items: baseline; gap: 0.4rem; }
+  .scores.tight dd { font-size: 0.9rem; }
+  .bag.tight { grid-auto-flow: column; grid-auto-columns: 1fr; gap: 0.25rem; font-size: 0.75rem; line-height: 1.15; }
+  .bag.tight li { position: relative; flex-direction: column; justify-content: space-between; gap: 0; padding-left: 0.2rem; border-left: 2px solid #d42a1e; }
+  .bag.tight b { margin: 0; }
+  .bag.tight .tag { position: absolute; opacity: 0; }
+  .bag.tight .delivered { border-color: #2c7a3d; text-decoration: line-through; }
+  .row.tight :global(button) { min-height: 2.25rem; padding-block: 0; font-size: 0.875rem; }
+  .practice.tight { font-size: 0.8rem; line-height: 1.2; }
+}

@@ -15,7 +15,7 @@ fn in_steps(count: Int) -> Text {
 pub view Panel(attempt: Attempt) {
   route = attempt.route
 
-  <dl class="scores">
+  <dl class="scores" class.tight={game.has_keys}>
     <div><dt>"Your steps"</dt><dd class="yours">{route.steps().with_commas()}</dd></div>
     <div><dt>"Fewest possible"</dt><dd class="fewest">{attempt.fewest().with_commas()}</dd></div>
   </dl>
@@ -27,7 +27,7 @@ pub view Panel(attempt: Attempt) {
   } else if game.has_keys {
     <Bag route={route}/>
   }
-  <div class="row">
+  <div class="row" class.tight={game.has_keys}>
     if route.is_done() {
       <button aria-describedby="price" on.click={game.toggle_answer()}>
         if game.answer is none { "Show the shortest" } else { "Show mine" }
@@ -44,7 +44,7 @@ pub view Panel(attempt: Attempt) {
   }
   if route.is_done() { return }
   if attempt.is_practice {
-    <p class="practice" role="status">"This walk is practice, since you've seen the shortest."</p>
+    <p class="practice" class.tight={game.has_keys} role="status">"This walk is practice, since you've seen the shortest."</p>
   }
   <Story/>
   if not game.has_keys {
@@ -77,7 +77,7 @@ view Outcome(attempt: Attempt) {
 }
 
 view Bag(route: Walk) {
-  <ol class="bag">
+  <ol class="bag" class.tight={game.has_keys}>
     for at, house in route.errand.letters key at {
       <li class.delivered={route.has_served(house)}>
         <span class="tag">
