@@ -80,17 +80,29 @@ pub fn tap_door(tab: BrowserTab, house: Int) {
   tap_on(tab, css(".door-number", text: house.with_commas()))
 }
 
+// A footpath that the player has opened may stand on a sign, and would take the tap.
+fn tap_beside_markers(tab: BrowserTab, target: Str) {
+  if tab.count(css(".marker")) == 0 { return tap_on(tab, target) }
+  (map, box, markers) =
+    (tab.bounding_box(the_map()), tab.bounding_box(target), tab.bounding_boxes(css(".marker")))
+  spots = [0.0, -0.5, 0.5, -1.0, 1.0].map(aside => BoundingBox {
+    x: box.x + (0.5 + aside) * box.width - 6.0,
+    y: box.y - 6.0,
+    width: 12.0,
+    height: 12.0,
+  })
+
+  spot = spots.first_where(it => not markers.any(marker => marker.overlaps(it)))
+    else panic("it's covered")
+  tap_at(tab, spot.x + 6.0 - map.x, spot.y + 6.0 - map.y)
+}
+
 // Follows the signs to a house, as a player would, and knocks.
 pub fn find(tab: BrowserTab, house: Int) {
   while tab.count(css(".sign")) > 0 {
     lasts = tab.texts(css(".sign .last")).filter(last => number_in(last) >= house)
-    tap_on(
-      tab,
-      css(
-        ".sign .last",
-        text: lasts.min_by(last => number_in(last)) else panic("no sign has {house}"),
-      ),
-    )
+    text = lasts.min_by(last => number_in(last)) else panic("no sign has {house}")
+    tap_beside_markers(tab, css(".sign .last", text: text))
   }
 
   tap_door(tab, house)

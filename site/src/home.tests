@@ -81,3 +81,13 @@ test "a round has new letters each time" {
   tab.click(css(".rounds strong", text: "Pen pals"))
   expect words(tab, ".address") != address
 }
+
+test "stars that were saved for the first ten rounds are kept, and round 11 comes next" {
+  names = "first_morning old_town rainy_day lights_out pen_pals garden_gates long_way_round dead_of_night four_corners postmaster"
+  tab = open_game()
+  tab.store(:local, "longest-street", `{"stars":{"` + names.replace(" ", `":2,"`) + `":2}}`)
+  tab.reload()
+  expect tab.count(css(".earned")) == 20
+  tab.click("Start round 11")
+  expect words(tab, "h1") == "Ask your way"
+}

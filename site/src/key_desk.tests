@@ -1,14 +1,17 @@
 import test_tabs { BrowserTab, css, wait }
 
 import ./city { Address }
+import ./camera { Point }
+import ./fences
 import ./helpers {
-  Dealt, asking, asking_errand, is_inside, number_in, open_game, open_on_phone, open_round, tap_on,
-  the_map, upright_screens, walk_to, words,
+  Dealt, asking, asking_errand, finger_on, is_inside, number_in, open_game, open_on_phone,
+  open_round, tap_at, tap_on, the_map, upright_screens, walk_to, words,
 }
 import ./planner
 import ./residents
 import ./rounds { Round }
-import ./sorting_office { SortingOffice }
+import ./sorting_office { ByChance, SortingOffice }
+import ./walk { Errand }
 
 with test_tabs
 
@@ -217,4 +220,168 @@ test "each kind of move, and taking one back, brings the hint into view"
 
     expect_readable(tab)
   }
+}
+
+test "a tap from high up is free, and those outside the round or at the player's door do nothing"
+    with SortingOffice = asking {
+  set_time_limit(120s)
+  tab = open_round("Ask your way")
+  tap_at(tab, 20.0, 400.0)
+  expect tab.is_disabled("Show all")
+  walk_to(tab, 392)
+  expect standing(tab) == (392, 0, 2) and tab.is_disabled("Undo") and tab.is_enabled("Show all")
+
+  // The house to the west of No. 256 is faded.
+  walk_to(tab, 256)
+  tap_at(tab, 20.0, 140.0)
+  expect standing(tab) == (256, 136, 2)
+}
+
+// Where on the map the middle of something is.
+fn middle_of(tab: BrowserTab, target: Str) -> Point {
+  (map, box) = (tab.bounding_box(the_map()), tab.bounding_box(target))
+  Point { x: box.x + box.width / 2.0 - map.x, y: box.y + box.height / 2.0 - map.y }
+}
+
+// Their hints lead east or west, and north or south.
+const two_ways = Dealt { start: 378, letters: [500, 501, 502] }
+expect [378, 363].map(house => fences.back_fence(house)?.side.dx == some(0)) == [false, true]
+
+test "on any screen, a footpath's marker and both of its houses can be tapped"
+    with SortingOffice = two_ways {
+  set_time_limit(120s)
+  (width, height) = each((375, 560), (667, 280), (1280, 800))
+  tab = open_on_phone("Ask your way", width, height)
+  (near, far) = each((378, 303), (363, 404))
+  go_over_from(tab, near)
+  (gate, gap) = (footpath(min(near, far), max(near, far)), (near - far).abs())
+  (_, steps, _) = standing(tab)
+
+  // Each tap is on the side of a house that's toward the footpath, or else on its number.
+  for turn, house in [near, far, near, far] {
+    spot = if turn < 2 {
+      middle_of(tab, css(".door-mark circle")).toward(middle_of(tab, gate), 1.6)
+    } else {
+      middle_of(tab, css(".door-number", text: "{house}"))
+    }
+
+    tab.point_at(the_map(), spot.x, spot.y)
+    expect not tab.is_visible(css(".forecast"))
+    tap_at(tab, spot.x, spot.y)
+    expect standing(tab) == (house, steps + (turn + 1) * gap, 1)
+  }
+
+  tap_on(tab, gate)
+  expect standing(tab) == (near, steps + 4 * gap + 1, 1)
+}
+
+test "a finger that's held on the player's own footpath shows its cost, and makes no move"
+    with SortingOffice = asking {
+  set_time_limit(120s)
+  tab = open_on_phone("Ask your way", 375, 560)
+  go_over_from(tab, 378)
+  walk_to(tab, 302)
+  if each(false, true) { tab.click("Show all") }
+  finger_on(tab, footpath(303, 378))
+  wait(1s)
+  expect words(tab, ".forecast") == "Footpath between No. 303 and No. 378: 2 steps"
+  expect is_inside(tab.bounding_box(css(".forecast")), tab.bounding_box(css(".desk")))
+  tab.finger_up()
+  expect standing(tab) == (302, 16, 1)
+  tab.tap(footpath(303, 378))
+  expect standing(tab) == (378, 18, 1)
+}
+
+test "where two footpaths overlap, a click crosses the one that was forecast"
+    with SortingOffice = two_ways {
+  set_time_limit(120s)
+  tab = open_round("Ask your way")
+  for house in [363, 364] { go_over_from(tab, house) }
+  tab.resize(375, 560)
+  tab.click("Show all")
+  (first, second) = (middle_of(tab, footpath(363, 404)), middle_of(tab, footpath(364, 403)))
+  (_, steps, _) = standing(tab)
+  for part in [0.0, 0.4, 0.6, 1.0] {
+    spot = first.toward(second, part)
+    tab.point_at(the_map(), spot.x, spot.y)
+    forecast = number_in(words(tab, ".forecast b"))
+    tap_at(tab, spot.x, spot.y)
+    expect standing(tab).1 == steps + forecast
+    tab.click("Undo")
+  }
+}
+
+// Steers the middle of the map to a door that's in view, and knocks.
+fn knock_by_keys(tab: BrowserTab, house: Int) {
+  loop {
+    door = middle_of(tab, css(".door-number", text: "{house}"))
+    (across, down) = (door.x - 440.0, door.y - 490.0)
+    if max(across.abs(), down.abs()) < 20.0 { return tab.press("enter") }
+    if across.abs() >= 20.0 {
+      tab.press(if across < 0.0 { "left" } else { "right" })
+    }
+
+    if down.abs() >= 20.0 {
+      tab.press(if down < 0.0 { "up" } else { "down" })
+    }
+  }
+}
+
+fn press_by_keys(tab: BrowserTab, target: Str, key: Str) {
+  for _ in 0..6 {
+    if not tab.is_focused(target) { tab.press(key) }
+  }
+
+  expect tab.is_focused(target)
+  tab.press("enter")
+}
+
+test "every kind of move can be made by the keyboard alone"
+    with SortingOffice = Dealt { start: 378, letters: [308, 373, 418] } {
+  set_time_limit(120s)
+  tab = open_round("Ask your way")
+  for key in ["left", "up", "enter", "enter"] { tab.press(key) }
+  press_by_keys(tab, "Over the fence", "shift+tab")
+  expect standing(tab) == (303, 1, 1)
+  expect is_inside(tab.bounding_box(css(".carrier")), tab.bounding_box(the_map()))
+  press_by_keys(tab, footpath(303, 378), "tab")
+  expect standing(tab) == (378, 2, 1)
+  knock_by_keys(tab, 379)
+  expect standing(tab) == (379, 3, 1)
+}
+
+test "the focus goes to the map when going over a fence leaves the button disabled"
+    with SortingOffice = two_ways {
+  set_time_limit(120s)
+  tab = open_round("Ask your way")
+  tab.click("Over the fence")
+  walk_to(tab, 287)
+  tab.press_in("Over the fence", "enter")
+  expect tab.is_disabled("Over the fence") and tab.is_focused(the_map())
+}
+
+test "in a real deal, the shortest that's shown can be walked in the fewest possible" {
+  set_time_limit(240s)
+  round = each(Round.ask_your_way, Round.keys_to_the_city)
+  :with_keys(ring, _) = round.plan() else panic("it has keys")
+  tab = open_round(round.title)
+  letters = tab.texts(css(".bag b")).map(text => Address(number_in(text)))
+  best = planner.shortest(Errand { start: standing(tab).0, letters, paths: [], keys: ring })
+  for house in letters { walk_to(tab, house) }
+  tab.click("Show the shortest")
+  expect tab.count(css(".gate.used")) == ring.count
+  for path in best.paths() { expect tab.is_visible(footpath(path.low, path.high)) }
+
+  tab.click("Start over")
+  for leg in best.legs {
+    if leg.opens is not none {
+      tab.click("Over the fence")
+    } else if leg.has_footpath() {
+      tap_on(tab, footpath(min(leg.gate, leg.to), max(leg.gate, leg.to)))
+    } else {
+      walk_to(tab, leg.to)
+    }
+  }
+
+  expect tab.is_visible(css(".result")) and words(tab, ".yours") == words(tab, ".fewest")
 }

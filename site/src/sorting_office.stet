@@ -6,7 +6,9 @@ import ./keys { Keys }
 
 pub data Mailbag { start: Address, letters: List<Address> }
 
-pub port SortingOffice { deal(ring: Keys, letters: Size, seed: Int) -> Mailbag }
+pub port SortingOffice {
+  deal(ring: Keys, letters: Size, seed: Int) -> Mailbag
+}
 
 pub data ByChance {}
 

@@ -44,7 +44,9 @@ pub view Panel(attempt: Attempt) {
   }
   if route.is_done() { return }
   if attempt.is_practice {
-    <p class="practice" class.tight={game.has_keys} role="status">"This walk is practice, since you've seen the shortest."</p>
+    <p class="practice" class.tight={game.has_keys} role="status">
+      "This walk is practice, since you've seen the shortest."
+    </p>
   }
   <Story/>
   if not game.has_keys {

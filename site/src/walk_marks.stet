@@ -160,6 +160,9 @@ view Marker(errand: Errand, move: Move, children: view()) {
         event.stop_propagation()
         event.prevent_default()
         if not event.repeat { game.go(move) }
+      } else if game.has_keys and event.key.starts_with("Arrow") {
+        // The player is aiming at a door, so Enter should now knock there.
+        Window.focus("map")
       }
     }
   >
