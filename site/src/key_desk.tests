@@ -271,7 +271,9 @@ test "on any screen, a footpath's marker and both of its houses can be tapped"
     expect standing(tab) == (house, steps + (turn + 1) * gap, 1)
   }
 
-  tap_on(tab, gate)
+  // A finger can be a little high, where the marker is under the edge of a number.
+  middle = middle_of(tab, gate)
+  tap_at(tab, middle.x, middle.y - 4.0)
   expect standing(tab) == (near, steps + 4 * gap + 1, 1)
 }
 

@@ -58,12 +58,13 @@ live plate_top = viewport.scale * 0.21
 // The plate has to fit across its plot, and between the house and the plot's southern edge.
 fn plate_em(digits: Str) -> F64 { min(viewport.scale * min(0.9 / ems(digits), 0.2), 17.0) }
 
+// This ends at the foot of the digits, which leaves a finger more of any footpath below them.
 pub fn is_on_door_number(pixel: camera.Point) -> Bool {
   house = viewport.house_under(pixel) else return false
   (digits, middle) = (house.with_commas(), viewport.pixel_of(camera.middle_of(city.plot_of(house))))
   viewport.is_at_doors
     and (pixel.x - middle.x).abs() <= plate_em(digits) * ems(digits) / 2.0
-    and 0.0 <= pixel.y - middle.y - @plate_top <= plate_em(digits) * 20.0 / 15.0
+    and 0.0 <= pixel.y - middle.y - @plate_top <= plate_em(digits)
 }
 
 pub view DoorNumber(house: Int) {
