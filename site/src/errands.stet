@@ -26,6 +26,9 @@ pub fn deal_with_keys(ring: Keys, letters: Size, seed: Int) -> Errand {
     result.letters[at] != result.start and not result.letters[..at].has(result.letters[at])
   }
 
+  claim planner.shortest(result).steps()
+    < planner.shortest(Errand { ..result, keys: Keys { ..ring, count: ring.count - 1 } }).steps()
+
   var rng = random.new(seed)
   houses = ring.houses()
   loop {

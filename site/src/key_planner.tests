@@ -114,6 +114,12 @@ test "where the best footpaths can't be opened in time, no walk is shorter than 
   expect awkward > 0
 }
 
+// Of 3,000 errands, these have the most sets of footpaths that look better than they are.
+test "in round 12's most awkward errands, no walk is shorter than the planner's" {
+  set_time_limit(300s)
+  expect_fewest(four_corners, 4, 3, each(2396, 1174))
+}
+
 test "it can pay to come back over a footpath against its hint" {
   ring = Keys { count: 1, square: long_way }
   best = shortest(Errand { start: 287, letters: [266, 295], paths: [], keys: ring }, ring)

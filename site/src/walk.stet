@@ -170,6 +170,9 @@ pub fn Walk.crossing(self) -> Crossing {
 
 pub fn Walk.offers(self, move: Move) -> Bool {
   claim if @errand.keys is none { result == @errand.offers(move) }
+  claim if @errand.keys is not none and move is :to_letter(_) { not result }
+  claim if move is :over_path(at) { result == (@paths().get(at) is not none) }
+  claim if move is :over_fence { result == (@crossing() is not :refused(_)) }
   claim if @errand.keys is some(ring) and move is :to_door(house) {
     result == (ring.square.has(city.plot_of(house)) and house != @position())
   }
