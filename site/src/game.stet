@@ -1,8 +1,11 @@
 // The round that's being played.
+import router
+
 import ./attempt { Attempt }
 import ./city { Address }
 import ./districts { whole_city }
 import ./errands
+import ./links { Deal }
 import ./progress
 import ./rounds { Round }
 import ./search { Search }
@@ -16,6 +19,10 @@ pub type Play = off_duty | searching(Search) | walking(Attempt)
 pub var round = Round.first_morning
 pub var play = Play.off_duty
 pub var screens_shown = 0
+var seed: Deal = 0
+
+// Whether the first screen is showing in place of a link that leads nowhere.
+pub var is_link_broken = false
 
 // The move that the pointer or the focus is on.
 pub var considered: Move? = none
@@ -32,19 +39,53 @@ pub var stride = 1.0
 pub live is_night = @round.is_night and @play is not :off_duty
 pub live has_keys = @round.plan() is :with_keys(_, _)
 
-pub fn start(chosen: Round) {
-  seed = Random.below(1_000_000_000)
+// The link to the letters on the desk, if they have one.
+pub live link = if @play is :off_duty { none } else { links.to(@round, @seed) }
+
+// The address can also change without a reload, as when Back returns from a fragment.
+task follow_address {
+  restart on router.url
+
+  match links.read(router.query("round"), router.query("deal")) {
+    :first_screen => if @link is not none { leave() }
+    :puzzle(wanted) => if @link == some(wanted) {
+      write_address()
+    } else {
+      open(wanted.round, wanted.deal)
+    }
+    :nowhere => {
+      leave()
+      @is_link_broken = true
+    }
+  }
+}
+
+// The path stays as it is, since a host of plain files may know the page as /index.html.
+fn write_address() {
+  if @link is some(shown) {
+    router.replace("?round={shown.round.number()}&deal={shown.deal}")
+  } else {
+    router.replace("?")
+  }
+}
+
+pub fn start(chosen: Round) { open(chosen, Random.below(links.deal_count)) }
+
+fn open(chosen: Round, deal: Deal) {
   @round = chosen
+  @seed = deal
   @play = match chosen.plan() {
-    :search(beat, bag) => :searching(search.deal(beat, bag, seed))
-    :route(square, letters, paths) => :walking(Attempt(errands.deal(square, letters, paths, seed)))
+    :search(beat, bag) => :searching(search.deal(beat, bag, deal))
+    :route(square, letters, paths) => :walking(Attempt(errands.deal(square, letters, paths, deal)))
     :with_keys(ring, letters) => {
-      bag = SortingOffice.deal(ring, letters, seed)
+      bag = SortingOffice.deal(ring, letters, deal)
       :walking(Attempt(Errand { start: bag.start, letters: bag.letters, paths: [], keys: ring }))
     }
   }
 
   @screens_shown += 1
+  @is_link_broken = false
+  write_address()
   clear_route_marks()
   stroll.end()
   viewport.confine_to(chosen.square())
@@ -54,6 +95,7 @@ pub fn start(chosen: Round) {
 pub fn leave() {
   @play = :off_duty
   @screens_shown += 1
+  write_address()
   viewport.confine_to(whole_city.square())
   Window.focus("desk")
 }

@@ -3,9 +3,12 @@ import test_tabs { BoundingBox, BrowserTab, css, open_blank_tab, wait }
 
 import ./city { Address }
 import ./districts { Square }
+import ./fences
 import ./keys { Keys }
+import ./planner
 import ./sorting_office { Mailbag, SortingOffice }
-import ./walk { Errand }
+import ./walk { Errand, Walk }
+import ./walk_marks { describe }
 
 // The errand of the ticket's cases 1 to 5, in round 11.
 pub fn asking_errand() -> Errand {
@@ -33,11 +36,11 @@ pub fn the_map() -> Text { css(".map > svg") }
 
 // The map is 880 pixels square, so a district that's shown whole runs from 40 to 840. Flights are
 // turned off, since every frame of one would have to be drawn.
-pub fn open_game() -> BrowserTab {
-  tab = open_blank_tab()
+pub fn open_game(address: Str = "/", browser: Str = "tab") -> BrowserTab {
+  tab = open_blank_tab(browser: browser)
   tab.resize(384 + 880, 880 + 48)
   tab.set_reduced_motion(true)
-  tab.visit("/")
+  tab.visit(address)
   wait(100ms)
   tab
 }
@@ -166,4 +169,35 @@ pub fn knock_at(tab: BrowserTab, house: Address) {
       [plot.x, plot.y].map(at => ((F64(at / cell % across) + 0.5) / F64(across) - 0.5) * shown)
     tap_at(tab, map.width / 2.0 + offsets[0], map.height / 2.0 + offsets[1])
   }
+}
+
+// Works out a route round's errand from what the page shows.
+pub fn read_errand(tab: BrowserTab) -> Errand {
+  letters = tab.texts(css(".bag b")).map(text => city.Address(number_in(text)))
+  var errand = Errand { start: number_in(words(tab, ".position")), letters, paths: [] }
+  for position in letters.size..tab.count(css(".marker")) {
+    label = tab.name_of(css(":nth-child({position + 1} of .marker)"))
+    (low, high) = label.cut_text(" and ")
+    errand.paths.push(
+      fences.footpath(number_in(low), number_in(high else "")) else panic("{label} is no shortcut")
+    )
+  }
+
+  errand
+}
+
+pub fn play(tab: BrowserTab, plan: Walk) {
+  var so_far = Walk(plan.errand)
+  for leg in plan.legs {
+    move = plan.errand.moves().first_where(choice => so_far.leg_for(choice) == leg)
+      else panic("every leg is a move")
+    tap_on(tab, describe(plan.errand, move))
+    so_far.go(move)
+  }
+}
+
+pub fn walk_the_shortest(tab: BrowserTab) { play(tab, planner.shortest(read_errand(tab))) }
+
+pub fn walk_the_street(tab: BrowserTab) {
+  play(tab, planner.shortest(Errand { ..read_errand(tab), paths: [] }))
 }

@@ -16,6 +16,9 @@ table Tab | title: Str {
 pub view Home() {
   live selected = if stroll.is_open { Tab.explore } else { Tab.rounds }
 
+  if game.is_link_broken {
+    <p class="alert warning" role="alert">"That link doesn't lead to a round."</p>
+  }
   <hgroup>
     <h1>"The Longest Street"</h1>
     <p>

@@ -1,38 +1,12 @@
 import test_tabs { BrowserTab, css, wait }
 
 import ./city { Address }
-import ./fences
 import ./helpers {
-  is_inside, number_in, open_game, open_round, pieces, tap_at, tap_on, the_map, words,
+  is_inside, number_in, open_game, open_round, pieces, play, read_errand, tap_at, tap_on, the_map, walk_the_shortest, walk_the_street, words,
 }
 import ./walk { Errand, Move }
 
 with test_tabs
-
-// Works out the errand from what the page shows.
-fn read_errand(tab: BrowserTab) -> Errand {
-  letters = tab.texts(css(".bag b")).map(text => city.Address(number_in(text)))
-  var errand = Errand { start: number_in(words(tab, ".position")), letters, paths: [] }
-  for position in letters.size..tab.count(css(".marker")) {
-    label = tab.name_of(css(":nth-child({position + 1} of .marker)"))
-    (low, high) = label.cut_text(" and ")
-    errand.paths.push(
-      fences.footpath(number_in(low), number_in(high else "")) else panic("{label} is no shortcut")
-    )
-  }
-
-  errand
-}
-
-fn play(tab: BrowserTab, plan: Walk) {
-  var so_far = Walk(plan.errand)
-  for leg in plan.legs {
-    move = plan.errand.moves().first_where(choice => so_far.leg_for(choice) == leg)
-      else panic("every leg is a move")
-    tap_on(tab, describe(plan.errand, move))
-    so_far.go(move)
-  }
-}
 
 test "each route round can be walked in the steps that it promises" {
   set_time_limit(120s)
@@ -195,12 +169,6 @@ test "the carrier isn't left behind if motion is turned off in mid-stride" {
   tab.press("enter")
   wait(2s)
   expect carrier_is_at(tab, number_in(words(tab, ".position")))
-}
-
-fn walk_the_shortest(tab: BrowserTab) { play(tab, planner.shortest(read_errand(tab))) }
-
-fn walk_the_street(tab: BrowserTab) {
-  play(tab, planner.shortest(Errand { ..read_errand(tab), paths: [] }))
 }
 
 test "a route that's copied from the shortest earns no stars, however often it's walked" {
