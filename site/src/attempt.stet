@@ -38,6 +38,15 @@ pub fn Attempt.look(edit self) -> Walk {
   @best
 }
 
+// Takes account of a look that was had before a reload, or in another tab.
+pub fn Attempt.recall_look(edit self) {
+  claim @has_looked and identical(@route, old @route)
+  claim if @route.is_done() { @is_practice == old @is_practice } else { @is_practice }
+
+  if not @route.is_done() { @is_practice = true }
+  @has_looked = true
+}
+
 pub fn Attempt.go(edit self, move: Move) {
   claim @has_looked == old @has_looked and @is_practice == old @is_practice
 

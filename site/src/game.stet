@@ -42,6 +42,14 @@ pub live has_keys = @round.plan() is :with_keys(_, _)
 // The link to the letters on the desk, if they have one.
 pub live link = if @play is :off_duty { none } else { links.to(@round, @seed) }
 
+// A link can bring the same letters back, or to another tab, and a copied route earns no stars.
+task follow_looks {
+  run while @link is some(shown) and progress.has_looked(shown)
+  restart on @screens_shown
+
+  if edit @play is :walking(current) { current.recall_look() }
+}
+
 // The address can also change without a reload, as when Back returns from a fragment.
 task follow_address {
   restart on router.url
@@ -165,6 +173,7 @@ pub fn toggle_answer() {
     @answer = none
   } else if edit @play is :walking(current) {
     @answer = current.look()
+    if @link is some(shown) { progress.record_look(shown) }
 
     // A walk with keys ends down among the doors, where little of the shortest would show.
     if @has_keys { viewport.fly_to(@round.square()) }

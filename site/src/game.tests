@@ -195,3 +195,89 @@ test "the desk follows an address that changes without a reload" {
   tab.forward()
   expect words(tab, "h1") == "The Longest Street" and tab.address() == "/"
 }
+
+const garden_link = "/?round=6&deal=0"
+
+fn look_at_the_shortest(tab: BrowserTab) {
+  walk_the_street(tab)
+  tab.click("Show the shortest")
+  expect tab.count(css(".result .earned")) == 1
+}
+
+fn is_practice(tab: BrowserTab) -> Bool { tab.count(css(".practice")) == 1 }
+
+test "a route that's copied after a reload, or from a bookmark, earns no stars" {
+  set_time_limit(120s)
+  tab = open_game(address: garden_link)
+  look_at_the_shortest(tab)
+  if each(false, true) {
+    tab.click("New letters")
+    expect not is_practice(tab)
+    tab.visit("/?round=6&deal=1")
+    look_at_the_shortest(tab)
+    tab.visit(garden_link)
+  } else {
+    tab.reload()
+  }
+
+  expect is_practice(tab)
+  walk_the_shortest(tab)
+  expect tab.has_text(css(".result"), "That was practice") and tab.count(css(".stars")) == 0
+  tab.click("All rounds")
+  expect stars_by_round(tab)[5] == 1
+}
+
+test "a look counts in every tab, but a walk that was finished before it keeps its stars" {
+  set_time_limit(120s)
+  (looker, halfway, finished) = (
+    open_game(address: garden_link),
+    open_game(address: garden_link),
+    open_game(address: garden_link),
+  )
+  walk_the_street(finished)
+  tap_on(halfway, "Footpath between No.\u{a0}196 and No.\u{a0}275")
+  expect not is_practice(halfway)
+
+  look_at_the_shortest(looker)
+  expect is_practice(halfway) and finished.count(css(".result .earned")) == 1
+  for tab in [halfway, finished] {
+    tab.click("Start over")
+    walk_the_shortest(tab)
+    expect tab.has_text(css(".result"), "That was practice")
+  }
+
+  looker.click("All rounds")
+  expect stars_by_round(looker)[5] == 1
+}
+
+test "a look costs nothing in another deal, another round or a friend's browser" {
+  set_time_limit(120s)
+  tab = open_game(address: garden_link)
+  look_at_the_shortest(tab)
+  expect not is_practice(open_game(address: garden_link, browser: "friend"))
+  for address in ["/?round=6&deal=1", "/?round=7&deal=0", garden_link] {
+    tab.visit(address)
+    expect is_practice(tab) == (address == garden_link)
+  }
+}
+
+test "a reload without a look still earns stars" {
+  set_time_limit(120s)
+  tab = open_game(address: garden_link)
+  walk_the_street(tab)
+  tab.reload()
+  walk_the_shortest(tab)
+  expect tab.count(css(".result .earned")) == 3
+}
+
+test "a look is remembered in a round with keys, and can be had when nothing can be saved" {
+  set_time_limit(120s)
+  tab = open_game(address: "/?round=11&deal=482913")
+  is_full = each(false, true)
+  tab.set_storage_full(is_full)
+  for house in [354, 460, 494] { walk_to(tab, house) }
+  tab.click("Show the shortest")
+  expect tab.count(css(".gate.used")) == 2
+  if is_full { tab.click("Start over") } else { tab.reload() }
+  expect is_practice(tab)
+}
