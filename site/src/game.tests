@@ -1,13 +1,14 @@
 import test_tabs { BrowserTab, css, open_blank_tab, open_tab, wait }
 
 import ./helpers {
-  number_in, open_game, open_round, read_errand, tap_on, the_map, walk_the_shortest,
+  find, number_in, open_game, open_round, read_errand, tap_on, the_map, walk_the_shortest,
   walk_the_street, walk_to, words,
 }
 
 with test_tabs
 
 const broken_link = "That link doesn't lead to a round."
+const invitation = "Send this page's address to give a friend the same letters."
 
 // The title, the scores, the start, the letters in order, and the keys or the footpaths.
 fn puzzle(tab: BrowserTab) -> List<Text> {
@@ -53,9 +54,10 @@ test "case 2: a link needs no earlier round, and earns its own round's stars" {
   expect puzzle(tab)[..4] == ["Garden gates", "0 23", "No. 272", "487 183"]
   expect read_errand(tab).paths.map(path => (path.low, path.high))
     == [(191, 490), (192, 277), (177, 492), (196, 275)]
-  expect tab.is_focused(the_map())
+  expect tab.is_focused(the_map()) and not tab.is_visible(invitation)
 
   walk_the_shortest(tab)
+  expect tab.has_text(css(".result"), invitation)
   expect tab.count(css(".result .earned")) == 3 and tab.address() == "/?round=6&deal=0"
   tab.click("All rounds")
   expect stars_by_round(tab) == [0, 0, 0, 0, 0, 3, 0, 0, 0, 0, 0, 0] and tab.address() == "/"
@@ -180,6 +182,12 @@ test "a find-the-door round has no link, and the page's path is kept" {
   }
 }
 
+test "a find-the-door round's result doesn't offer its address" {
+  tab = open_round("First morning")
+  for _ in 0..3 { find(tab, number_in(words(tab, ".address"))) }
+  expect tab.is_visible(css(".result")) and not tab.is_visible(invitation)
+}
+
 // A fragment that's typed in adds to the history, and the page stays loaded.
 test "the desk follows an address that changes without a reload" {
   set_time_limit(120s)
@@ -276,6 +284,7 @@ test "a look is remembered in a round with keys, and can be had when nothing can
   is_full = each(false, true)
   tab.set_storage_full(is_full)
   for house in [354, 460, 494] { walk_to(tab, house) }
+  expect tab.has_text(css(".result"), invitation)
   tab.click("Show the shortest")
   expect tab.count(css(".gate.used")) == 2
   if is_full { tab.click("Start over") } else { tab.reload() }
