@@ -73,7 +73,9 @@ fn write_address() {
   if @link is some(shown) {
     router.replace("?round={shown.round.number()}&deal={shown.deal}")
   } else {
-    router.replace("?")
+    // An empty query would do, but for the "?" that it leaves in the address bar.
+    path = router.url.cut('#').0.cut('?').0
+    router.replace(Href.on_this_site(path) else "?")
   }
 }
 

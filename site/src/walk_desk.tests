@@ -2,7 +2,8 @@ import test_tabs { BrowserTab, css, wait }
 
 import ./city { Address }
 import ./helpers {
-  is_inside, number_in, open_game, open_round, pieces, play, read_errand, tap_at, tap_on, the_map, walk_the_shortest, walk_the_street, words,
+  is_inside, number_in, open_game, open_round, pieces, play, read_errand, tap_at, tap_on, the_map,
+  walk_the_shortest, walk_the_street, words,
 }
 import ./walk { Errand, Move }
 
