@@ -31,9 +31,6 @@ pub view Result(stars: Int?, children: view()) {
       if stars is some(count) { <Stars count={count}/> }
     </h2>
     <p>children()</p>
-    if game.link is not none {
-      <small>"Send this page's address to give a friend the same letters."</small>
-    }
     <div class="row">
       if game.round.next() is some(next) {
         <button class="primary" autofocus on.click={game.start(next)}>"Next round"</button>
@@ -42,5 +39,8 @@ pub view Result(stars: Int?, children: view()) {
       }
       <button on.click={game.start(game.round)}>"New letters"</button>
     </div>
+    if game.link is not none {
+      <small>"Send this page's address to give a friend the same letters."</small>
+    }
   </section>
 }
