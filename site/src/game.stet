@@ -79,7 +79,13 @@ fn write_address() {
   }
 }
 
-pub fn start(chosen: Round) { open(chosen, Random.below(links.deal_count)) }
+pub fn start(chosen: Round) {
+  open(chosen, Random.below(links.deal_count))
+
+  // A link leaves the focus alone. A browser takes a focus that's given as the page loads for the
+  // keyboard's, and would show the crosshair to a finger for the whole round.
+  Window.focus("map")
+}
 
 fn open(chosen: Round, deal: Deal) {
   @round = chosen
@@ -99,7 +105,6 @@ fn open(chosen: Round, deal: Deal) {
   clear_route_marks()
   stroll.end()
   viewport.confine_to(chosen.square())
-  Window.focus("map")
 }
 
 pub fn leave() {

@@ -54,7 +54,7 @@ test "case 2: a link needs no earlier round, and earns its own round's stars" {
   expect puzzle(tab)[..4] == ["Garden gates", "0 23", "No. 272", "487 183"]
   expect read_errand(tab).paths.map(path => (path.low, path.high))
     == [(191, 490), (192, 277), (177, 492), (196, 275)]
-  expect tab.is_focused(the_map()) and not tab.is_visible(invitation)
+  expect not tab.is_visible(invitation)
 
   walk_the_shortest(tab)
   expect tab.has_text(css(".result"), invitation)
@@ -186,6 +186,13 @@ test "a find-the-door round's result doesn't offer its address" {
   tab = open_round("First morning")
   for _ in 0..3 { find(tab, number_in(words(tab, ".address"))) }
   expect tab.is_visible(css(".result")) and not tab.is_visible(invitation)
+}
+
+test "a link shows no crosshair until the keyboard reaches the map" {
+  tab = open_game(address: "/?round=11&deal=482913")
+  expect not tab.is_visible(css(".crosshair"))
+  for _ in 0..2 { tab.press("tab") }
+  expect tab.is_focused(the_map()) and tab.is_visible(css(".crosshair"))
 }
 
 // A fragment that's typed in adds to the history, and the page stays loaded.
