@@ -11,6 +11,9 @@ import ./walk_marks
 
 with SortingOffice = ByChance {}
 
+// The page only ever replaces its address, so the browser's history doesn't grow.
+claim never uses Nav.push
+
 fn tap(pixel: Point) {
   match game.play {
     :off_duty => stroll.tap(pixel)
