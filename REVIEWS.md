@@ -1,5 +1,44 @@
 # Reviews
 
+## 2027-01-08, at 389efb9
+
+This review looked where the one below didn't. It found three small bugs, all in how the page shows things or takes keys, and none in the rules. The bug below is still open. Everything was tried on the built site in Chromium, with touch, held keys and contrast themes simulated.
+
+### Bug 1: in a contrast theme, every score shows as three stars
+
+- **Input.** Turn on forced colors, as a Windows contrast theme does, or emulate `forced-colors: active`. In a fresh browser, open `?round=6&deal=0`, click letter 1 and then letter 2, and press "All rounds".
+- **The right answer** is one star, since that's 519 steps against 23, and README.md gives three only within 5%. The other eleven rounds have none.
+- **What it did.** The result showed three solid stars, all alike, and so did every round in the list, played or not. That's so in both light and dark themes. The saved score, and the label for a screen reader, are right.
+- **Also seen** in that mode: a postcode's lit letters look just like the unlit ones.
+
+### Bug 2: holding Space on the last letter skips the result, and loses the link
+
+- **Input.** Open `?round=6&deal=0`. Tab to letter 1 and press Space. Tab to letter 2, hold Space until the key repeats (half a second here), and let go.
+- **The right answer** is to stay on the result, as a held Enter does. It was one press, on a letter, and README.md says that the result offers the address for a friend.
+- **What it did.** Letting go pressed "Next round". The result gave way to round 7, with a new address. The star was saved, but the walk and "Show the shortest" were gone. The history doesn't grow, so Back can't return to those letters.
+
+### Bug 3: after a link or a reload, a finger or a mouse gets the keyboard's crosshair
+
+- **Input.** Open `?round=7&deal=5`, wait for the flight to end, and make the first tap or click on a footpath. Use no key.
+- **The right answer** is no crosshair, as when the round is chosen from the list. Commit 7e6aa7c and the test "a link shows no crosshair until the keyboard reaches the map" both intend that.
+- **What it did.** A black cross appeared in the middle of the map, and a red outline around it. The cross stayed through later taps. It's only a blemish, but it meets a friend at their first move.
+
+### For the owner to decide
+
+- **Should a knock between rounds bring its answer into view on a phone?** On the first screen at 375 by 667, tap the map down to the doors, and knock. The house is ringed, but the resident's words begin 696 pixels down, and the desk doesn't scroll to them. They were off the screen at 375 by 560 and 390 by 664 too. README.md promises this only while a letter is in hand.
+- **Does "readable without scrolling" cover larger text?** With the browser's font size at 20 in place of 16, open `?round=12&deal=77` at 375 by 667. Over half of the fourth letter's number is past the right edge. At 24, the hint runs off the bottom as well. README.md names only the screen's size.
+
+### Tried, and found right
+
+- **The proved rules, on the page.** At 294 houses, among them the ends of districts of every size and the city's edges, the hint and every door number in view agreed with the reviewer's own Hilbert curve.
+- **Stars at their limits.** 29 walks of rounds 6 and 7, each on or one step past the limit of 5% or 50%, showed the right steps and stars.
+- **The keyboard alone** finished rounds 1, 2, 3, 4 and 8 with no wrong door.
+- **Gestures:** a drag that ends off the map or begins on a marker, the right and middle buttons, a pen, huge turns of the wheel, a pinch down to one point, three fingers, a two-finger tap, and a hold followed by a drag or by turning the phone.
+- **Doing it twice:** a second press of the last "Over the fence" on five screens, and a held Enter on the last letter.
+- **A frozen tab** knew, once it woke, of a look at the shortest in another.
+- **Layout:** a phone on its side, and the system's dark mode.
+- **A long walk** of 200 moves in round 9 broke nothing, but the map slows as it grows. With no GPU, an arrow key took 0.06 seconds at the start, 0.2 after 30 moves and 0.9 after 200.
+
 ## 2027-01-08, at 22a4d50
 
 One bug was found. Everything was tried on the built site, from plain files, in Chromium with a simulated touch screen.
