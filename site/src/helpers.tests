@@ -130,13 +130,18 @@ pub const upright_screens = [
 ]
 
 // A touch screen has larger buttons, which leave less room.
-pub fn open_on_phone(title: Str, width: Int, height: Int) -> BrowserTab {
+pub fn open_sized(address: Str, width: Int, height: Int, has_touch: Bool = true) -> BrowserTab {
   tab = open_blank_tab()
-  tab.add_touch_screen()
+  if has_touch { tab.add_touch_screen() }
   tab.resize(width, height)
   tab.set_reduced_motion(true)
-  tab.visit("/")
+  tab.visit(address)
   wait(100ms)
+  tab
+}
+
+pub fn open_on_phone(title: Str, width: Int, height: Int) -> BrowserTab {
+  tab = open_sized("/", width, height)
   tab.click(css(".rounds strong", text: title))
   tab
 }
@@ -154,6 +159,11 @@ pub fn finger_on(tab: BrowserTab, target: Str, aside: F64 = 0.0) {
 pub fn is_inside(inner: BoundingBox, outer: BoundingBox) -> Bool {
   outer.x <= inner.x <= outer.x + outer.width - inner.width
     and outer.y <= inner.y <= outer.y + outer.height - inner.height
+}
+
+// Whether all of something is in the part of the desk that shows.
+pub fn is_readable(tab: BrowserTab, target: Str) -> Bool {
+  is_inside(tab.bounding_box(target), tab.bounding_box(css(".desk")))
 }
 
 // Goes down from the whole of a find-the-door round, a quarter at a time, and knocks. It needs no

@@ -2,8 +2,8 @@ import test_tabs { BrowserTab, css, wait }
 
 import ./city { Address }
 import ./helpers {
-  is_inside, number_in, open_game, open_round, pieces, play, read_errand, tap_at, tap_on, the_map,
-  walk_the_shortest, walk_the_street, words,
+  finger_on, is_inside, is_readable, number_in, open_game, open_sized, open_round, pieces, play,
+  read_errand, tap_at, tap_on, the_map, walk_the_shortest, walk_the_street, walk_to, words,
 }
 import ./walk { Errand, Move }
 
@@ -295,4 +295,46 @@ test "even on a phone, the price of a look is beside its button, and a practice 
   tab.click("Show the shortest")
   tab.click("Start over")
   expect is_inside(tab.bounding_box(css(".practice")), desk)
+}
+
+// The ways to ask what a move costs.
+type Asking = pointer | tab_key | finger
+
+fn ask_cost(tab: BrowserTab, marker: Str, how: Asking) {
+  match how {
+    :pointer => tab.hover(marker)
+    :tab_key => {
+      tab.focus(the_map())
+      while not tab.is_focused(marker) { tab.press("tab") }
+    }
+    :finger => finger_on(tab, marker)
+  }
+
+  wait(1s)
+}
+
+test "on a small laptop, the cost of the player's own footpath is in the window" {
+  set_time_limit(120s)
+  (link, house, cost) = each(
+    ("/?round=12&deal=77", none, "Footpath between No. 715,827,903 and No. 2,147,483,584: 1 step"),
+    ("/?round=11&deal=482913", some(378), "Footpath between No. 303 and No. 378: 1 step"),
+  )
+  tab = open_sized(link, 1366, 650, has_touch: false)
+  if house is some(door) { walk_to(tab, door) }
+  tab.click("Over the fence")
+  ask_cost(tab, css(".marker"), each(Asking.pointer, Asking.tab_key))
+  expect words(tab, ".forecast") == cost and is_readable(tab, css(".forecast"))
+}
+
+test "in a narrow window, there's a warning of a letter that's a billion steps away" {
+  set_time_limit(120s)
+  (width, height) = each((720, 790), (375, 560))
+  how = each(Asking.pointer, Asking.tab_key, Asking.finger)
+  tab = open_sized("/?round=9&deal=77", width, height, has_touch: how == :finger)
+  tab.scroll_by(css(".desk"), 0.0, each(0.0, 1000.0))
+  letter = "Letter for No.\u{a0}715,827,883"
+  ask_cost(tab, letter, how)
+  expect words(tab, ".forecast") == "Letter for No. 715,827,883: 1,431,655,763 steps"
+  expect is_readable(tab, css(".forecast")) and words(tab, ".yours") == "0"
+  expect is_inside(tab.bounding_box(letter), tab.bounding_box(the_map()))
 }
