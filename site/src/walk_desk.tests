@@ -1,4 +1,4 @@
-import test_tabs { BrowserTab, css, wait }
+import test_tabs { BoundingBox, BrowserTab, css, wait }
 
 import ./city { Address }
 import ./helpers {
@@ -307,10 +307,11 @@ fn ask_cost(tab: BrowserTab, marker: Str, how: Asking) {
       tab.focus(the_map())
       while not tab.is_focused(marker) { tab.press("tab") }
     }
-    :finger => finger_on(tab, marker)
+    :finger => {
+      finger_on(tab, marker)
+      wait(500ms)
+    }
   }
-
-  wait(1s)
 }
 
 test "on a small laptop, the cost of the player's own footpath is in the window" {
@@ -337,4 +338,61 @@ test "in a narrow window, there's a warning of a letter that's a billion steps a
   expect words(tab, ".forecast") == "Letter for No. 715,827,883: 1,431,655,763 steps"
   expect is_readable(tab, css(".forecast")) and words(tab, ".yours") == "0"
   expect is_inside(tab.bounding_box(letter), tab.bounding_box(the_map()))
+}
+
+// The smallest, and those on either side of each change of layout, upright or not.
+const windows = [(375, 560), (561, 560), (801, 560), (375, 769), (800, 800), (801, 801)]
+
+// The rounds are the one with the longest numbers, and the one with the fullest desk.
+test "however and wherever a cost is asked for, it can be read, and the map stays still and clear" {
+  set_time_limit(120s)
+  has_keys = each(false, true)
+  how = each(Asking.pointer, Asking.tab_key, Asking.finger)
+  link = if has_keys { "/?round=12&deal=77" } else { "/?round=10&deal=77" }
+  tab = open_sized(link, 375, 560, has_touch: how == :finger)
+  if has_keys { tab.click("Over the fence") }
+  marker = css(":nth-last-child(1 of .marker)")
+  steps = words(tab, ".yours")
+  for (width, height) in windows {
+    tab.resize(width, height)
+    window = BoundingBox { x: 0.0, y: 0.0, width: F64(width), height: F64(height) }
+    for scrolled in [-1000.0, 40.0, 1000.0] {
+      tab.scroll_by(css(".desk"), 0.0, scrolled)
+      still = css("#map, .carrier, .scores")
+      before = tab.bounding_boxes(still)
+      ask_cost(tab, marker, how)
+      (forecast, map) = (tab.bounding_box(css(".forecast")), tab.bounding_box(the_map()))
+      expect is_inside(forecast, window) and is_readable(tab, css(".forecast"))
+      expect not tab.overflows_horizontally(css(".forecast")) and not forecast.overlaps(map)
+      expect tab.bounding_boxes(still) == before and is_inside(tab.bounding_box(marker), map)
+
+      if how == :finger { tab.finger_up() }
+      tab.focus(the_map())
+    }
+  }
+
+  expect words(tab, ".yours") == steps
+}
+
+test "a mouse that rests on the map doesn't take Tab's forecast away, until it moves to a marker" {
+  set_time_limit(120s)
+  tab = open_game(address: "/?round=9&deal=77")
+  tab.focus(the_map())
+  for key in ["+", "+", "tab"] { tab.press(key) }
+  first = "Letter for No.\u{a0}715,827,883"
+  tab.hover(first)
+
+  // Tab pans the map, so markers come and go under the pointer.
+  for _ in 1..tab.count(css(".marker")) {
+    tab.press("tab")
+    wait(100ms)
+    name = tab.name_of(css(".marker:focus")).replace("\u{a0}", " ")
+    expect words(tab, ".forecast").starts_with("{name}: ")
+  }
+
+  tab.press("0")
+  tab.hover(first)
+  expect words(tab, ".forecast b") == "1,431,655,763 steps"
+  tab.hover("All rounds")
+  expect tab.count(css(".forecast")) == 0
 }
