@@ -54,7 +54,7 @@ pub view Panel(attempt: Attempt) {
     <Bag route={route}/>
   }
   if game.considered is some(move) and route.allows(move) {
-    <p class="forecast" class.held={game.is_held}>
+    <p class="forecast">
       "{describe(marked(route), move)}: " <b>{in_steps(route.leg_for(move).steps())}</b>
     </p>
   }

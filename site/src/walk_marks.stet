@@ -138,6 +138,9 @@ fn standing_at(place: Point) -> Text {
   "translate({pixel.x.to_fixed(1)} {pixel.y.to_fixed(1)}) scale({@marker_width / 40.0})"
 }
 
+// Tab may pan markers to and fro under a mouse, so its forecast stays until the mouse itself moves.
+var is_tabbed_to = false
+
 // Only the keyboard gives a marker the focus. A finger would do so after its move had been made,
 // and so bring up a forecast of the way back.
 view Marker(errand: Errand, move: Move, children: view()) {
@@ -147,14 +150,24 @@ view Marker(errand: Errand, move: Move, children: view()) {
     role="button"
     tabindex="0"
     aria-label={describe(errand, move)}
-    on.pointerenter={if not event.touch { game.consider(move) }}
-    on.pointerleave={if not event.touch { game.consider(none) }}
+    on.pointerenter={if not event.touch and not @is_tabbed_to { game.consider(move) }}
+    on.pointerleave={if not event.touch and not @is_tabbed_to { game.consider(none) }}
+    on.pointermove={
+      if not event.touch and @is_tabbed_to {
+        @is_tabbed_to = false
+        game.consider(move)
+      }
+    }
     on.mousedown.prevent={Window.focus("map")}
     on.focus={
+      @is_tabbed_to = true
       game.consider(move)
       viewport.bring_into_view(place_of(errand, move), 0.7 * @marker_width)
     }
-    on.blur={game.consider(none)}
+    on.blur={
+      @is_tabbed_to = false
+      game.consider(none)
+    }
     on.keydown={
       if event.key is "Enter" | " " {
         event.stop_propagation()
