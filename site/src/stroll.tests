@@ -1,6 +1,8 @@
-import test_tabs { BoundingBox, BrowserTab, css, role }
+import test_tabs { BoundingBox, BrowserTab, css, role, wait }
 
-import ./helpers { number_in, open_game, tap_cell, tap_door, tap_on, words }
+import ./helpers {
+  is_readable, number_in, open_game, open_sized, tap_cell, tap_door, tap_on, words,
+}
 
 with test_tabs
 
@@ -155,4 +157,42 @@ test "a number that's badly written is refused, and the map stays where it is" {
     expect tab.is_visible(role(:alert)) and words(tab, ".doorstep .muted") == "No. 58"
     expect tab.bounding_box(css(".door-number", text: "58")) == before
   }
+}
+
+// An answer slides into place as it arrives.
+fn expect_answer(tab: BrowserTab, parts: [Text]) {
+  wait(400ms)
+  for part in parts { expect words(tab, ".doorstep").contains(part) }
+  expect is_readable(tab, css(".doorstep"))
+}
+
+// Scrolls no farther down the desk than it takes to see something.
+fn scroll_to_foot(tab: BrowserTab, target: Str) {
+  (desk, box) = (tab.bounding_box(css(".desk")), tab.bounding_box(target))
+  tab.scroll_by(css(".desk"), 0.0, (box.y + box.height - desk.y - desk.height).ceil())
+}
+
+test "on a phone, a knock on the first screen is answered in view" {
+  set_time_limit(120s)
+  tab = open_sized("/", 375, each(560, 667))
+  while tab.count(css(".sign")) > 0 { tap_on(tab, css(".sign .first", text: "0")) }
+  tap_door(tab, 2)
+  expect_answer(tab, ["Bea Rao", "No. 2", "to the east, is Emmy Santos at No. 13.", "11 doors"])
+  tab.scroll_by(css(".desk"), 0.0, -1000.0)
+  tap_door(tab, 13)
+  expect_answer(tab, ["Emmy Santos", "No. 13", "to the west, is Bea Rao at No. 2.", "11 doors"])
+}
+
+test "on a phone, a typed number and a sight are answered in view, and keep the focus" {
+  set_time_limit(120s)
+  tab = open_sized("/", 375, 560)
+  tab.click("Explore")
+  tab.type("Visit any house", "357913941")
+  scroll_to_foot(tab, "Go")
+  tab.press("enter")
+  expect_answer(tab, ["Hugo Haddad", "No. 3,937,053,354", "3,579,139,413 doors"])
+  expect tab.is_focused("Visit any house")
+  tab.click("The end of the street")
+  expect_answer(tab, ["No. 4,294,967,295"])
+  expect tab.is_focused("The end of the street")
 }
