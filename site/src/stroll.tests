@@ -1,7 +1,8 @@
 import test_tabs { BoundingBox, BrowserTab, css, role, wait }
 
 import ./helpers {
-  is_readable, number_in, open_game, open_sized, tap_cell, tap_door, tap_on, words,
+  is_readable, number_in, open_game, open_sized, tap_cell, tap_door, tap_on, the_map,
+  upright_screens, words,
 }
 
 with test_tabs
@@ -195,4 +196,49 @@ test "on a phone, a typed number and a sight are answered in view, and keep the 
   tab.click("The end of the street")
   expect_answer(tab, ["No. 4,294,967,295"])
   expect tab.is_focused("The end of the street")
+}
+
+// Every way to call at a house between rounds.
+type Call = knock | knock_from_the_list | knock_by_key | go | sight
+
+// Each call is at the same house as the last, whose resident has the longest numbers to tell of.
+test "on any upright screen, every call is answered in view, and leaves the map and the focus be" {
+  set_time_limit(120s)
+  call = Call.all[each(0..Call.all.size)]
+  tab = open_sized("/", 375, 560)
+  tab.click("Explore")
+  go_to(tab, "3937053354")
+  for (width, height) in upright_screens {
+    tab.resize(width, height)
+    map = tab.bounding_box(the_map())
+    for scrolled in [-2000.0, 2000.0] {
+      if call == :knock_from_the_list { tab.click("Your rounds") }
+      focused = match call {
+        :go => "Go"
+        :sight => "The farthest neighbors"
+        else => the_map()
+      }
+
+      tab.focus(focused)
+      tab.scroll_by(css(".desk"), 0.0, scrolled)
+      if call is :knock | :knock_from_the_list {
+        tap_door(tab, 3_937_053_354)
+      } else {
+        tab.press("enter")
+      }
+
+      expect_answer(tab, ["3,937,053,354", "357,913,941"])
+      expect tab.is_focused(focused) and tab.bounding_box(the_map()) == map
+      expect not tab.bounding_box(css(".desk")).overlaps(map)
+    }
+  }
+}
+
+test "on a phone, a refusal of a number is in view too" {
+  tab = open_sized("/", 375, 560)
+  tab.click("Explore")
+  tab.type("Visit any house", "1,5")
+  scroll_to_foot(tab, "Go")
+  tab.press("enter")
+  expect is_readable(tab, role(:alert)) and is_readable(tab, "Visit any house")
 }
