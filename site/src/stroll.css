@@ -2,3 +2,4 @@
 .lookup button { align-self: end; }
 .lookup p { grid-column: 1 / -1; }
 .row { --gap: 0.4rem; }
+#answer, #lookup { scroll-margin: 0.5rem; }

@@ -32,11 +32,18 @@ pub fn tap(pixel: Point) {
   @visited = house
   @is_open = true
   viewport.reveal_neighbor(house)
+  scroll_to("answer")
 }
 
 fn visit(house: Address) {
   @visited = house
   viewport.center_on(house)
+  scroll_to("answer")
+}
+
+// On an upright screen, the desk shows only a little of this panel at a time.
+fn scroll_to(id: Str) {
+  if Window.matches_media("(orientation: portrait)") { Window.scroll_into_view(id) }
 }
 
 pub view Marks() {
@@ -46,7 +53,7 @@ pub view Marks() {
 
 pub view Panel() {
   <Lookup/>
-  <div aria-live="polite">
+  <div id="answer" aria-live="polite">
     if @visited is some(house) {
       <Doorstep house={house}/>
     } else {
@@ -68,10 +75,10 @@ view Lookup() {
   fn look_up() {
     address = residents.read_address(@typed)
     @is_refused = address is none
-    if address is some(house) { visit(house) }
+    if address is some(house) { visit(house) } else { scroll_to("lookup") }
   }
 
-  <form class="lookup" on.submit={look_up()}>
+  <form id="lookup" class="lookup" on.submit={look_up()}>
     <label>
       "Visit any house"
       <input inputmode="numeric" placeholder="Your birthday, say: 19870423" value={edit @typed}/>
