@@ -69,13 +69,17 @@ class Tab {
     return result.value;
   }
 
+  resize([width, height]) {
+    const screen = { width, height, deviceScaleFactor: 1, mobile: false };
+    return this.send("Emulation.setDeviceMetricsOverride", screen);
+  }
+
   // `media` has the values of media features, by name.
-  async visit(address, [width, height], media) {
+  async visit(address, size, media) {
     const features = Object.entries({ "prefers-reduced-motion": "reduce", ...media })
       .map(([name, value]) => ({ name, value }));
     await this.send("Emulation.setEmulatedMedia", { features });
-    const screen = { width, height, deviceScaleFactor: 1, mobile: false };
-    await this.send("Emulation.setDeviceMetricsOverride", screen);
+    await this.resize(size);
     await this.send("Page.navigate", { url: this.origin + address });
     await this.boxes(".desk");
   }
