@@ -26,9 +26,16 @@ p { margin: 0; font-family: var(--font-heading); }
 .smudge { display: inline-block; width: 3rem; height: 0.6rem; border-radius: 50%; background: #24519eaa; filter: blur(3px); }
 
 .postcode { display: grid; grid-template-columns: repeat(8, 1fr); gap: 0.35rem; margin: 0.6rem 0 0; padding: 0; clear: both; list-style: none; }
-li { margin: 0; border: 1.5px solid var(--shade); border-radius: 0.3rem; color: var(--shade); font-weight: 700; line-height: 1.6; text-align: center; transition: background 0.2s; }
-.known { background: var(--shade); color: white; }
+li { margin: 0; border: 1.5px dashed var(--shade); border-radius: 0.3rem; color: var(--shade); font-weight: 700; line-height: 1.6; text-align: center; transition: background 0.2s; }
+
+/* The border and the underline tell a lit letter where a theme takes its color away. */
+.known { border-style: solid; background: var(--shade); color: white; text-decoration: underline 2px; }
 .choosing { outline: 2.5px solid #2d2a33; outline-offset: 1px; }
+
+@media (forced-colors: active) {
+  .known { forced-color-adjust: none; border-color: Highlight; background: Highlight; color: HighlightText; }
+  .choosing { outline-color: CanvasText; }
+}
 
 @media (max-width: 50rem) {
   .envelope { padding: 0.3rem 0.7rem 0.6rem; }

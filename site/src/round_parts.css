@@ -2,7 +2,7 @@ header { display: flex; align-items: center; gap: 0.4rem; margin-left: -0.5rem; 
 h1 { flex: 1; margin: 0; font-size: 1.5rem; }
 p { margin: 0; }
 
-.stars { color: light-dark(#ddd2ba, #3a4268); white-space: nowrap; }
+.stars { color: light-dark(#968a70, #6874ad); white-space: nowrap; }
 .earned { color: #dd9a0b; }
 
 .result {
