@@ -1,6 +1,7 @@
 import test_tabs { BrowserTab, css, wait }
 
-import ./helpers { find, number_in, open_game, open_round, the_map, walk_to, words }
+import ./helpers { Dealt, find, number_in, open_game, open_round, the_map, walk_to, words }
+import ./sorting_office { SortingOffice }
 
 with test_tabs
 
@@ -50,4 +51,45 @@ test "holding Space for the last knock of round 12 leaves the result up" {
   aim_at(tab, 3_579_139_412)
   hold_key(tab, "space")
   expect words(tab, "h1") == "The keys to the city" and tab.is_visible(css(".result"))
+}
+
+// What a press may change. It leaves out the letters, since new ones are dealt at random.
+fn outcome(tab: BrowserTab) -> List<Text> {
+  [words(tab, "h1, .yours, .result h2, .desk button, .controls b"), words(tab, "button:focus")]
+}
+
+// Presses each control in turn, briefly in one tab and at length in the other.
+fn expect_alike(brief: BrowserTab, long: BrowserTab, key: Str, controls: [Text]) {
+  for control in controls {
+    brief.press_in(control, key)
+    long.focus(control)
+    hold_key(long, key)
+    expect outcome(long) == outcome(brief)
+  }
+}
+
+test "on a route, a long press of any control does just what a brief one does" {
+  set_time_limit(120s)
+  (key, link) = (each("space", "enter"), "/?round=6&deal=0")
+  (brief, long) = (open_game(address: link), open_game(address: link, browser: "other"))
+  (first, last) = ("Letter for No.\u{a0}487", "Letter for No.\u{a0}183")
+  footpath = "Footpath between No.\u{a0}196 and No.\u{a0}275"
+  expect_alike(brief, long, key, [footpath, footpath, footpath, "Undo", "Zoom in", "Show all"])
+  expect_alike(brief, long, key, ["Start over", first, last, "Show the shortest", "Start over"])
+  expect_alike(brief, long, key, [first, last, "Next round", "All rounds", "Start round 1"])
+}
+
+test "with keys, a long press of any control does just what a brief one does"
+    with SortingOffice = Dealt { start: 378, letters: [303, 379, 380] } {
+  set_time_limit(120s)
+  (key, link) = (each("space", "enter"), "/?round=11&deal=0")
+  (brief, long) = (open_game(address: link), open_game(address: link, browser: "other"))
+  expect_alike(brief, long, key, [the_map(), "Over the fence", "Over the fence", "Start over"])
+  for house in [379, 380, 378] {
+    for tab in [brief, long] { walk_to(tab, house) }
+  }
+
+  expect_alike(brief, long, key, ["Over the fence"])
+  expect long.is_visible(css(".result"))
+  expect_alike(brief, long, key, ["New letters"])
 }
