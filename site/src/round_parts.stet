@@ -26,8 +26,14 @@ pub view Stars(count: Int) {
   </span>
 }
 
+// The key that made the last delivery may still be down when a button here takes the focus, and
+// the browser would take its repeats for a press of that button.
 pub view Result(stars: Int?, children: view()) {
-  <section class="result" role="status">
+  <section
+    class="result"
+    role="status"
+    on.keydown={if event.repeat and event.key is "Enter" | " " { event.prevent_default() }}
+  >
     <h2>
       "All delivered"
       if stars is some(count) { <Stars count={count}/> }
