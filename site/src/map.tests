@@ -112,3 +112,21 @@ test "the houses and the quarters' colors are drawn where they belong" {
   expect corner(tab, ".land.quarter-a") == (-260.0, 340.0)
   expect corner(tab, ".doors") == (-260.0 + 78.0, 340.0 + 104.0)
 }
+
+fn has_crosshair(tab: BrowserTab) -> Bool { tab.is_visible(css(".crosshair")) }
+
+test "after a link or a reload, a first tap or click on a footpath brings up no crosshair" {
+  set_time_limit(120s)
+  tab = open_game(address: "/?round=7&deal=5")
+  footpath = "Footpath between No.\u{a0}293 and No.\u{a0}474"
+  is_touch = each(false, true)
+  for _ in 0..2 {
+    if is_touch { tab.tap(footpath) } else { tab.click(footpath) }
+    expect words(tab, ".yours") == "3" and not has_crosshair(tab)
+    tab.reload()
+    wait(100ms)
+  }
+
+  for _ in 0..2 { tab.press("tab") }
+  expect has_crosshair(tab)
+}
