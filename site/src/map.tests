@@ -1,6 +1,6 @@
 import test_tabs { BrowserTab, css, wait }
 
-import ./helpers { number_in, open_game, pieces, tap_cell, the_map, words }
+import ./helpers { finger_on, number_in, open_game, pieces, tap_at, tap_cell, the_map, words }
 
 with test_tabs
 
@@ -129,4 +129,53 @@ test "after a link or a reload, a first tap or click on a footpath brings up no 
 
   for _ in 0..2 { tab.press("tab") }
   expect has_crosshair(tab)
+}
+
+type Opening = link | link_and_tab | list_by_mouse | list_by_key
+type Gesture = click | tap | drag | held_finger | click_on_ground
+
+fn open_by(tab: BrowserTab, opening: Opening) {
+  tab.visit(if opening is :link | :link_and_tab { "/?round=6&deal=0" } else { "/" })
+  wait(100ms)
+  in_list = css(".rounds li:nth-child(6) button")
+  match opening {
+    :link => {}
+    :link_and_tab => tab.press("tab")
+    :list_by_mouse => tab.click(in_list)
+    :list_by_key => tab.press_in(in_list, "enter")
+  }
+}
+
+fn make(tab: BrowserTab, gesture: Gesture) {
+  footpath = css(":nth-last-child(1 of .marker)")
+  match gesture {
+    :click => tab.click(footpath)
+    :tap => tab.tap(footpath)
+    :drag => {
+      tab.hover(footpath)
+      tab.pointer_down()
+      tab.point_at(the_map(), 5.0, 5.0)
+      tab.pointer_up()
+    }
+    :held_finger => {
+      finger_on(tab, footpath)
+      wait(500ms)
+      tab.finger_up()
+    }
+    :click_on_ground => tap_at(tab, 5.0, 5.0)
+  }
+}
+
+test "however a round was opened, the crosshair is for keys, and never for a mouse or a finger" {
+  set_time_limit(120s)
+  opening = Opening.all[each(0..Opening.all.size)]
+  tab = open_game()
+  for gesture in Gesture.all {
+    open_by(tab, opening)
+    expect has_crosshair(tab) == (opening == :list_by_key)
+    make(tab, gesture)
+    expect not has_crosshair(tab)
+    tab.press_in(the_map(), "left")
+    expect has_crosshair(tab)
+  }
 }
