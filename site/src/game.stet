@@ -82,8 +82,7 @@ fn write_address() {
 pub fn start(chosen: Round) {
   open(chosen, Random.below(links.deal_count))
 
-  // A link leaves the focus alone. A browser takes a focus that's given as the page loads for the
-  // keyboard's, and would show the crosshair to a finger for the whole round.
+  // This isn't in `open`, since a link leaves the focus alone.
   Window.focus("map")
 }
 

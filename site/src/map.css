@@ -9,7 +9,7 @@ svg {
   outline-offset: -3px;
 }
 
-svg:focus:not(:focus-visible) { outline: none; }
+svg:not(.using-keys:focus-visible) { outline: none; }
 
 .controls {
   position: relative;
@@ -26,4 +26,4 @@ svg:focus:not(:focus-visible) { outline: none; }
 .limits { fill: none; stroke: var(--ink); stroke-width: 2; }
 
 .crosshair { display: none; stroke: var(--ink); stroke-width: 3; }
-svg:focus-visible .crosshair { display: inline; }
+.using-keys:focus-visible .crosshair { display: inline; }

@@ -7,6 +7,19 @@ import ./city
 import ./scenery { Scenery }
 import ./viewport
 
+// Whether a key has been pressed since a mouse or a finger last was. The browser's :focus-visible
+// is only a guess at that, and takes the first focus that the page gives for the keyboard's.
+var is_using_keys = false
+
+task follow_input {
+  loop {
+    await Window.wait_for(["keydown"])
+    @is_using_keys = true
+    await Window.wait_for(["pointerdown"])
+    @is_using_keys = false
+  }
+}
+
 // It reports a finger that rests on it for half a second, and then that finger's release. If the
 // hold was put to use, as `is_held` says, the release isn't a tap.
 pub view CityMap(is_held: Bool, children: view(), on.tap: Point, on.hold: Point, on.release) {
@@ -70,6 +83,7 @@ pub view CityMap(is_held: Bool, children: view(), on.tap: Point, on.hold: Point,
   <div class="map">
     <svg
       id="map"
+      class.using-keys={@is_using_keys}
       tabindex="0"
       role="application"
       aria-label="Map. The arrow keys move, plus and minus zoom, and Enter taps the middle."
