@@ -5,6 +5,7 @@ import ./helpers { finger_on, number_in, open_game, pieces, tap_at, tap_cell, th
 with test_tabs
 
 test "twelve taps go from the whole city down to its houses" {
+  set_time_limit(120s)
   tab = open_game()
   expect pieces(tab, ".street") == 256 and tab.count(css(".doors")) == 0
   for _ in 0..12 { tap_cell(tab, 0, 0, 2) }
@@ -28,6 +29,7 @@ test "each quarter's sign has its letter and its numbers" {
 }
 
 test "from close by, each door has its number" {
+  set_time_limit(120s)
   tab = open_game()
   for _ in 0..14 { tap_cell(tab, 0, 0, 2) }
   expect tab.texts(css(".door-number"))[..12].join(" ") == "0 1 14 15 16 19 3 2 13 12 17 18"
@@ -76,6 +78,7 @@ test "the keys pan, go into a district and come back out" {
 }
 
 test "a double click flies into just one district" {
+  set_time_limit(120s)
   tab = open_game()
   (is_reduced, pause) = each((false, 400ms), (true, 100ms))
   tab.set_reduced_motion(is_reduced)

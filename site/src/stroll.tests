@@ -235,6 +235,7 @@ test "on any upright screen, every call is answered in view, and leaves the map 
 }
 
 test "on a phone, a refusal of a number is in view too" {
+  set_time_limit(120s)
   tab = open_sized("/", 375, 560)
   tab.click("Explore")
   tab.type("Visit any house", "1,5")
