@@ -1,5 +1,7 @@
 # Reviews
 
+The four bugs below have since been fixed, and the owner's four questions settled. README.md says what holds today.
+
 ## 2027-01-08, at 389efb9
 
 This review looked where the one below didn't. It found three small bugs, all in how the page shows things or takes keys, and none in the rules. The bug below is still open. Everything was tried on the built site in Chromium, with touch, held keys and contrast themes simulated.
