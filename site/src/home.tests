@@ -1,6 +1,6 @@
 import test_tabs { BrowserTab, css }
 
-import ./helpers { find, number_in, open_game, open_round, the_map, words }
+import ./helpers { find, number_in, open_game, open_round, the_map, walk_to, words }
 
 with test_tabs
 
@@ -90,4 +90,22 @@ test "stars that were saved for the first ten rounds are kept, and round 11 come
   expect tab.count(css(".earned")) == 20
   tab.click("Start round 11")
   expect words(tab, "h1") == "Ask your way"
+}
+
+test "the last round ends on the first screen, which then has no round to offer" {
+  set_time_limit(120s)
+  tab = open_game()
+  saved = Round.all[..11].map(round => `"` + round.name + `":2`).join(",")
+  tab.store(:local, "longest-street", `{"stars":{` + saved + `}}`)
+  expect tab.is_visible("Start round 12")
+
+  tab.visit("/?round=12&deal=77")
+  for letter in tab.texts(css(".bag b")) { walk_to(tab, number_in(letter)) }
+  expect words(tab, ".yours") == "5,726,623,119" and tab.count(css(".result .earned")) == 1
+  expect not tab.is_visible("Next round")
+
+  tab.click("Hang up your bag")
+  expect words(tab, "h1") == "The Longest Street" and tab.address() == "/"
+  expect tab.count(css(".rounds li:nth-child(12) .earned")) == 1
+  expect not tab.has_text(css(".desk"), "Start round")
 }

@@ -387,3 +387,30 @@ test "in a real deal, the shortest that's shown can be walked in the fewest poss
 
   expect tab.is_visible(css(".result")) and words(tab, ".yours") == words(tab, ".fewest")
 }
+
+test "a resident says thanks only at the knock that brings their letter, even after an undo" {
+  set_time_limit(120s)
+  tab = open_game(address: "/?round=11&deal=482913")
+  thanks = "“For me? Thank you!”"
+  for (house, steps, remark) in [(354, 35, thanks), (355, 36, ""), (354, 37, "")] {
+    walk_to(tab, house)
+    expect standing(tab) == (house, steps, 2) and words(tab, ".remark") == remark
+  }
+
+  expect words(tab, ".doorstep strong") == "Tove Varga" and tab.is_visible(css(".gossip"))
+  for _ in 0..2 { tab.click("Undo") }
+  expect standing(tab) == (354, 35, 2) and words(tab, ".remark") == thanks
+}
+
+test "an undo leaves the map alone, even if the carrier is then out of sight" {
+  set_time_limit(120s)
+  tab = open_game(address: "/?round=11&deal=482913")
+  walk_to(tab, 378)
+  expect standing(tab) == (378, 59, 2) and words(tab, ".keys b") == "2 keys left"
+  expect words(tab, "#fence-note") == "This fence takes a key."
+
+  doors = tab.bounding_boxes(css(".door-number"))
+  tab.click("Undo")
+  expect standing(tab) == (319, 0, 2) and tab.bounding_boxes(css(".door-number")) == doors
+  expect not tab.bounding_box(css(".carrier")).overlaps(tab.bounding_box(the_map()))
+}

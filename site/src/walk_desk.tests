@@ -396,3 +396,92 @@ test "a mouse that rests on the map doesn't take Tab's forecast away, until it m
   tab.hover("All rounds")
   expect tab.count(css(".forecast")) == 0
 }
+
+fn footpath(low: Int, high: Int) -> Text {
+  "Footpath between No.\u{a0}{low.with_commas()} and No.\u{a0}{high.with_commas()}"
+}
+
+fn letter_for(house: Int) -> Text { "Letter for No.\u{a0}{house.with_commas()}" }
+
+// Taps each marker in turn, and returns what "Your steps" read after each.
+fn steps_after(tab: BrowserTab, markers: [Text]) -> List<Int> {
+  markers.map(marker => {
+    tap_on(tab, marker)
+    number_in(words(tab, ".yours"))
+  })
+}
+
+test "the shortest walk earns three stars, and one that's over 5% longer earns two" {
+  set_time_limit(120s)
+  tab = open_game(address: "/?round=6&deal=0")
+  rest = [footpath(191, 490), letter_for(487), footpath(191, 490), letter_for(183)]
+  expect steps_after(tab, [footpath(192, 277)] + rest) == [6, 8, 11, 15, 23]
+  expect tab.count(css(".result .earned")) == 3
+  expect words(tab, ".result p")
+    == "Nobody could do it in fewer. By the street alone, it takes 393 steps."
+
+  tab.click("Start over")
+  expect steps_after(tab, [footpath(196, 275)] + rest).last() == some(25)
+  expect tab.count(css(".result .earned")) == 2
+  expect words(tab, ".result p").starts_with("You could have saved 2 steps.")
+}
+
+test "against a fewest of 23, a walk of 34 steps earns two stars, and one of 35 earns one" {
+  set_time_limit(120s)
+  tab = open_game(address: "/?round=6&deal=0")
+  just_within = [
+    footpath(196, 275), footpath(191, 490), letter_for(487), footpath(177, 492), footpath(191, 490),
+  ]
+
+  expect steps_after(tab, just_within).last() == some(34)
+  expect tab.count(css(".result .earned")) == 2
+
+  tab.click("Start over")
+  just_over = [
+    footpath(192, 277), footpath(192, 277), footpath(196, 275), footpath(177, 492), letter_for(487),
+  ]
+
+  expect steps_after(tab, just_over).last() == some(35)
+  expect tab.count(css(".result .earned")) == 1
+}
+
+test "a letter that's been delivered has no forecast, and makes no move" {
+  set_time_limit(120s)
+  tab = open_game(address: "/?round=6&deal=0")
+  delivered = letter_for(183)
+  expect steps_after(tab, [delivered, footpath(192, 277)]).last() == some(99)
+  expect words(tab, ".position b") == "No. 277"
+  for how in [Asking.pointer, Asking.tab_key] {
+    ask_cost(tab, letter_for(487), how)
+    expect tab.count(css(".forecast, .preview")) == 2
+    ask_cost(tab, delivered, how)
+    expect tab.count(css(".forecast, .preview")) == 0
+  }
+
+  tab.press("enter")
+  expect steps_after(tab, [delivered]) == [99]
+}
+
+test "showing a route's shortest leaves the map and the steps alone, and has no forecasts" {
+  set_time_limit(120s)
+  tab = open_game(address: "/?round=6&deal=0")
+  _ = steps_after(tab, [letter_for(487), letter_for(183)])
+  tab.click("Zoom in")
+  zoomed = tab.attribute(footpath(191, 490), "transform")
+  tab.click("Show the shortest")
+  expect tab.attribute(footpath(191, 490), "transform") == zoomed and tab.is_enabled("Show all")
+  expect words(tab, ".yours") == "519"
+  tab.hover(footpath(191, 490))
+  expect tab.count(css(".forecast, .preview")) == 0
+}
+
+test "on a phone, a move in a route round leaves the desk where it was scrolled to" {
+  set_time_limit(120s)
+  tab = open_sized("/?round=9&deal=77", 375, 560)
+  tab.scroll_by(css(".desk"), 0.0, 1000.0)
+  scrolled = tab.bounding_boxes(css(".scores, .bag li"))
+  tab.tap(letter_for(2_147_483_605))
+  expect words(tab, ".yours") == "41" and tab.bounding_boxes(css(".scores, .bag li")) == scrolled
+  expect is_readable(tab, css(".bag")) and not is_readable(tab, css(".scores"))
+  expect tab.texts(css(".bag .tag")) == ["1", "2", "✓", "4", "5"]
+}
