@@ -1,14 +1,15 @@
 // Makes up errands that are worth puzzling over.
 import random { Rng }
 
-import ./camera { Point, middle_of }
+import ./camera { Point }
 import ./city { Address }
 import ./districts { Square }
 import ./fences { Footpath }
 import ./hilbert { Plot }
 import ./keys { Keys }
+import ./markers { house_place, path_place }
 import ./planner
-import ./walk { Errand, Move }
+import ./walk { Errand }
 
 pub fn deal(square: Square, letters: Int, paths: Int, seed: Int) -> Errand {
   var rng = random.new(seed)
@@ -58,28 +59,13 @@ fn is_interesting(errand: Errand, square: Square) -> Bool {
     and 3 * best.steps() <= 2 * planner.steps_by_street_alone(errand)
 }
 
-// Where on the map a move's marker stands.
-pub fn place_of(errand: Errand, move: Move) -> Point {
-  require errand.offers(move)
-
-  match move {
-    :to_letter(at) => house_place(errand.letters[at])
-    :over_path(at) => gate_place(errand.paths[at])
-    else => panic("it has no marker")
-  }
-}
-
-pub fn house_place(house: Address) -> Point { middle_of(city.plot_of(house)) }
-
-fn gate_place(path: Footpath) -> Point { house_place(path.low).toward(house_place(path.high), 0.5) }
-
 // This is none if the first markers leave no room for the rest.
 fn scatter(square: Square, letters: Int, paths: Int, edit rng: Rng) -> Errand? {
   var errand = Errand { start: any_house(square, edit rng), letters: [], paths: [] }
   for _ in 0..1000 {
     if errand.paths.size < paths {
       path = any_footpath(square, edit rng) else continue
-      if has_room(errand, square, gate_place(path)) { errand.paths.push(path) }
+      if has_room(errand, square, path_place(path)) { errand.paths.push(path) }
     } else if errand.letters.size < letters {
       house = any_house(square, edit rng)
       if has_room(errand, square, house_place(house)) { errand.letters.push(house) }
@@ -93,7 +79,7 @@ fn scatter(square: Square, letters: Int, paths: Int, edit rng: Rng) -> Errand? {
 
 // Markers stay a finger's width apart, even on a phone.
 fn has_room(errand: Errand, square: Square, place: Point) -> Bool {
-  taken = errand.moves().map(move => place_of(errand, move)) + [house_place(errand.start)]
+  taken = markers.for_errand(errand).map(marker => marker.place()) + [house_place(errand.start)]
   taken.all(other => other.distance_to(place) >= F64(square.width) / 8.0)
 }
 

@@ -6,6 +6,7 @@ import ./city { Address }
 import ./districts { whole_city }
 import ./errands
 import ./links { Deal }
+import ./markers { Marker }
 import ./progress
 import ./rounds { Round }
 import ./search { Search }
@@ -24,8 +25,8 @@ var seed: Deal = 0
 // Whether the first screen is showing in place of a link that leads nowhere.
 pub var is_link_broken = false
 
-// The move that the pointer or the focus is on.
-pub var considered: Move? = none
+// The marker that the pointer or the focus is on.
+pub var considered: Marker? = none
 
 // Whether a finger is being held on a marker.
 pub var is_held = false
@@ -126,11 +127,11 @@ pub fn show_hint() {
   if Window.matches_media("(orientation: portrait)") { Window.scroll("desk", 0, 0) }
 }
 
-pub fn consider(move: Move?) { @considered = move }
+pub fn consider(marker: Marker?) { @considered = marker }
 
-pub fn hold(move: Move?) {
-  @considered = move
-  @is_held = move is not none
+pub fn hold(marker: Marker?) {
+  @considered = marker
+  @is_held = marker is not none
 }
 
 pub fn go(move: Move) {

@@ -7,8 +7,7 @@ import ./fences
 import ./keys { Keys }
 import ./planner
 import ./sorting_office { Mailbag, SortingOffice }
-import ./walk { Errand, Walk }
-import ./walk_marks { describe }
+import ./walk { Errand, Move, Walk }
 
 // The errand of the ticket's cases 1 to 5, in round 11.
 pub fn asking_errand() -> Errand {
@@ -196,12 +195,26 @@ pub fn read_errand(tab: BrowserTab) -> Errand {
   errand
 }
 
+pub fn footpath(low: Int, high: Int) -> Text {
+  "Footpath between No.\u{a0}{low.with_commas()} and No.\u{a0}{high.with_commas()}"
+}
+
+pub fn letter_for(house: Int) -> Text { "Letter for No.\u{a0}{house.with_commas()}" }
+
+pub fn marker_for(errand: Errand, move: Move) -> Text {
+  match move {
+    :to_letter(at) => letter_for(errand.letters[at])
+    :over_path(at) => footpath(errand.paths[at].low, errand.paths[at].high)
+    else => panic("it has no marker")
+  }
+}
+
 pub fn play(tab: BrowserTab, plan: Walk) {
   var so_far = Walk(plan.errand)
   for leg in plan.legs {
     move = plan.errand.moves().first_where(choice => so_far.leg_for(choice) == leg)
       else panic("every leg is a move")
-    tap_on(tab, describe(plan.errand, move))
+    tap_on(tab, marker_for(plan.errand, move))
     so_far.go(move)
   }
 }

@@ -4,7 +4,7 @@ import ./city { Address }
 import ./camera { Point }
 import ./fences
 import ./helpers {
-  Dealt, asking, asking_errand, finger_on, is_inside, number_in, open_game, open_on_phone,
+  Dealt, asking, asking_errand, finger_on, footpath, is_inside, number_in, open_game, open_on_phone,
   open_round, tap_at, tap_on, the_map, upright_screens, walk_to, words,
 }
 import ./planner
@@ -22,10 +22,6 @@ fn standing(tab: BrowserTab) -> (Int, Int, Int) {
     number_in(words(tab, ".yours")),
     number_in(words(tab, ".keys b")),
   )
-}
-
-fn footpath(low: Int, high: Int) -> Text {
-  "Footpath between No.\u{a0}{low.with_commas()} and No.\u{a0}{high.with_commas()}"
 }
 
 fn go_over_from(tab: BrowserTab, house: Int) {

@@ -1,5 +1,6 @@
 import ./city
 import ./errands
+import ./markers
 import ./planner
 
 test "every round can be dealt and finished" {
@@ -31,7 +32,7 @@ test "a route round's markers can all be tapped, and its best walk needs footpat
     houses = errand.letters + errand.paths.flat_map(path => [path.low, path.high]) + [errand.start]
     expect houses.all(house => round.square().has(city.plot_of(house)))
 
-    places = errand.moves().map(move => errands.place_of(errand, move))
+    places = markers.for_errand(errand).map(marker => marker.place())
     for at, place in places {
       expect places[..at].all(other => 8.0 * other.distance_to(place) >= F64(square.width))
     }

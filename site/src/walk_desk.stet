@@ -6,7 +6,6 @@ import ./planner
 import ./residents { name_at, numbered }
 import ./round_parts { Result, Story }
 import ./walk { Walk }
-import ./walk_marks { describe, marked }
 
 fn in_steps(count: Int) -> Text {
   if count == 1 { "1 step" } else { "{count.with_commas()} steps" }
@@ -53,9 +52,9 @@ pub view Panel(attempt: Attempt) {
     <p class="position" role="status">"You're at " <b>{numbered(route.position())}</b></p>
     <Bag route={route}/>
   }
-  if game.considered is some(move) and route.allows(move) {
+  if game.considered is some(marker) and route.allows(marker.move()) {
     <p class="forecast">
-      "{describe(marked(route), move)}: " <b>{in_steps(route.leg_for(move).steps())}</b>
+      "{marker.label()}: " <b>{in_steps(route.leg_for(marker.move()).steps())}</b>
     </p>
   }
 }

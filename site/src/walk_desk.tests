@@ -2,8 +2,9 @@ import test_tabs { BoundingBox, BrowserTab, css, wait }
 
 import ./city { Address }
 import ./helpers {
-  finger_on, is_inside, is_readable, number_in, open_game, open_sized, open_round, pieces, play,
-  read_errand, tap_at, tap_on, the_map, walk_the_shortest, walk_the_street, walk_to, words,
+  finger_on, footpath, is_inside, is_readable, letter_for, marker_for, number_in, open_game,
+  open_sized, open_round, pieces, play, read_errand, tap_at, tap_on, the_map, walk_the_shortest,
+  walk_the_street, walk_to, words,
 }
 import ./walk { Errand, Move }
 
@@ -53,7 +54,7 @@ test "a footpath costs what its preview says, and can be undone in mid-stride" {
   steps = (ends[0] - errand.start).abs() + 1
   carrier = tab.attribute(css(".carrier"), "transform")
 
-  tab.focus(describe(errand, :over_path(0)))
+  tab.focus(marker_for(errand, :over_path(0)))
   expect words(tab, ".forecast b") == "{steps} steps" and pieces(tab, ".preview") == steps
   tab.set_reduced_motion(false)
   tab.press("enter")
@@ -78,9 +79,10 @@ test "letters are drawn on their houses, and footpaths on the hedge between thei
 
     (from, to) = (city.plot_of(a), city.plot_of(b))
     place = "translate({65 + 25 * (from.x + to.x - 32)}.0 {65 + 25 * (from.y + to.y)}.0)"
-    expect (tab.attribute(describe(errand, move), "transform") else "").starts_with(place)
-    is_turned =
-      tab.count(css(`[aria-label="` + describe(errand, move) + `"] [transform="rotate(90)"]`)) == 1
+    expect (tab.attribute(marker_for(errand, move), "transform") else "").starts_with(place)
+    is_turned = tab.count(
+      css(`[aria-label="` + marker_for(errand, move) + `"] [transform="rotate(90)"]`)
+    ) == 1
     expect is_turned == (from.y != to.y)
   }
 }
@@ -91,7 +93,7 @@ test "a tap on the corner of a large letter counts, and one on empty ground does
   expect words(tab, ".yours") == "0"
 
   errand = read_errand(tab)
-  (map, pin) = (tab.bounding_box(the_map()), tab.bounding_box(describe(errand, :to_letter(0))))
+  (map, pin) = (tab.bounding_box(the_map()), tab.bounding_box(marker_for(errand, :to_letter(0))))
   tap_at(tab, pin.x - map.x + 4.0, pin.y - map.y + 4.0)
   expect words(tab, ".yours") == "{(errand.letters[0] - errand.start).abs()}"
 }
@@ -150,7 +152,7 @@ test "the desk and the map follow each move, and each undo takes back just one" 
   for move in [Move.to_letter(nearest), :over_path(1), :over_path(1)] {
     earlier.push(doors)
     doors.append(doors_passed(errand, doors.last() else errand.start, move))
-    tap_on(tab, describe(errand, move))
+    tap_on(tab, marker_for(errand, move))
     expect_to_show(tab, errand, doors)
   }
 
@@ -162,7 +164,7 @@ test "the desk and the map follow each move, and each undo takes back just one" 
 
 test "the carrier isn't left behind if motion is turned off in mid-stride" {
   tab = open_round("The long way round")
-  tab.focus(describe(read_errand(tab), :over_path(0)))
+  tab.focus(marker_for(read_errand(tab), :over_path(0)))
   tab.set_reduced_motion(false)
   tab.press("enter")
   wait(50ms)
@@ -236,7 +238,7 @@ fn restart(tab: BrowserTab, how: Restart) {
       errand = read_errand(tab)
       nearer = [0, 1].sorted_by(at => (errand.letters[at] - errand.start).abs())[0]
       for button in ["Undo", "Start over"] {
-        tap_on(tab, describe(errand, :to_letter(nearer)))
+        tap_on(tab, marker_for(errand, :to_letter(nearer)))
         tab.click(button)
       }
     }
@@ -396,12 +398,6 @@ test "a mouse that rests on the map doesn't take Tab's forecast away, until it m
   tab.hover("All rounds")
   expect tab.count(css(".forecast")) == 0
 }
-
-fn footpath(low: Int, high: Int) -> Text {
-  "Footpath between No.\u{a0}{low.with_commas()} and No.\u{a0}{high.with_commas()}"
-}
-
-fn letter_for(house: Int) -> Text { "Letter for No.\u{a0}{house.with_commas()}" }
 
 // Taps each marker in turn, and returns what "Your steps" read after each.
 fn steps_after(tab: BrowserTab, markers: [Text]) -> List<Int> {

@@ -4,15 +4,14 @@ import ./city { Address }
 import ./districts
 import ./doorstep { DoorMark }
 import ./drawing
-import ./errands { house_place, place_of }
 import ./fences { Footpath }
 import ./game
-import ./residents { numbered }
+import ./markers { Marker, house_place }
 import ./scenery
 import ./signs { Signs }
 import ./survey
 import ./viewport
-import ./walk { Errand, Leg, Move, Walk }
+import ./walk { Leg, Walk }
 
 // In pixels. A marker suits the size of the map from high up, and grows with the houses close by.
 // Where doors are knocked at, it leaves room to tap those on either side.
@@ -31,7 +30,7 @@ live marker_reach = if game.has_keys {
 }
 
 pub fn tap(route: Walk, pixel: Point) {
-  if marker_at(route, pixel) is some(move) { return game.go(move) }
+  if marker_at(route, pixel) is some(marker) { return game.go(marker.move()) }
   ring = route.errand.keys else return
   house = viewport.house_under(pixel) else return
   if not ring.cover(house) { return }
@@ -40,17 +39,14 @@ pub fn tap(route: Walk, pixel: Point) {
 
 pub fn hold(route: Walk, pixel: Point) { game.hold(marker_at(route, pixel)) }
 
-// The letters and footpaths that have markers.
-pub fn marked(route: Walk) -> Errand {
-  if route.errand.keys is none { return route.errand }
-  Errand { ..route.errand, letters: [], paths: route.paths() }
+fn marked(route: Walk) -> List<Marker> {
+  if game.has_keys { markers.for_paths(route.paths()) } else { markers.for_errand(route.errand) }
 }
 
-fn marker_at(route: Walk, pixel: Point) -> Move? {
+fn marker_at(route: Walk, pixel: Point) -> Marker? {
   if route.is_done() or game.has_keys and signs.is_on_door_number(pixel) { return none }
-  errand = marked(route)
-  in_reach = errand.moves()
-    .map(move => (move, viewport.pixel_of(place_of(errand, move)).distance_to(pixel)))
+  in_reach = marked(route)
+    .map(marker => (marker, viewport.pixel_of(marker.place()).distance_to(pixel)))
     .filter(pair => pair.1 <= @marker_reach)
 
   // A player's own footpaths may overlap, and then it's the one that was forecast.
@@ -59,15 +55,6 @@ fn marker_at(route: Walk, pixel: Point) -> Move? {
   }
 
   in_reach.min_by(pair => pair.1).map(pair => pair.0)
-}
-
-pub fn describe(errand: Errand, move: Move) -> Text {
-  match move {
-    :to_letter(at) => "Letter for {numbered(errand.letters[at])}"
-    :over_path(at) =>
-      "Footpath between {numbered(errand.paths[at].low)} and {numbered(errand.paths[at].high)}"
-    else => panic("it has no marker")
-  }
 }
 
 // The legs as far as the carrier has got, while the last one is still being walked.
@@ -81,27 +68,24 @@ fn walked(legs: [Leg], part: F64) -> List<Leg> {
 pub view Marks(route: Walk) {
   live legs = game.answer?.legs else walked(route.legs, game.stride)
 
-  errand = marked(game.answer else route)
-
   <Trail legs={@legs} kind={if game.answer is none { "walked" } else { "answer" }}/>
-  if game.considered is some(move) and route.allows(move) {
-    <Trail legs={[route.leg_for(move)]} kind="preview"/>
+  if game.considered is some(marker) and route.allows(marker.move()) {
+    <Trail legs={[route.leg_for(marker.move())]} kind="preview"/>
   }
   if game.has_keys { <Bearings route={route}/> }
   <g class.with-keys={game.has_keys}>
-    for position, move in errand.moves() key position {
-      <Marker errand={errand} move={move}>
-        match move {
-          :to_letter(at) => <LetterPin
+    for position, marker in marked(game.answer else route) key position {
+      <MarkerButton marker={marker}>
+        match marker {
+          :letter(at, house) => <LetterPin
             number={at + 1}
-            is_delivered={@legs.any(leg => leg.passes(errand.letters[at]))}
+            is_delivered={@legs.any(leg => leg.passes(house))}
           />
-          :over_path(at) => <Gate path={errand.paths[at]} legs={@legs}/>
-          else => {}
+          :footpath(_, path) => <Gate path={path} legs={@legs}/>
         }
-      </Marker>
+      </MarkerButton>
     }
-    <Carrier house={@legs.last()?.to else errand.start}/>
+    <Carrier house={@legs.last()?.to else route.errand.start}/>
 
     // The numbers go on top, since a footpath would hide the one that's north of it.
     if viewport.is_at_doors { <g class="numbers"><Signs/></g> }
@@ -143,26 +127,26 @@ var is_tabbed_to = false
 
 // Only the keyboard gives a marker the focus. A finger would do so after its move had been made,
 // and so bring up a forecast of the way back.
-view Marker(errand: Errand, move: Move, children: view()) {
+view MarkerButton(marker: Marker, children: view()) {
   <g
     class="marker"
-    transform={standing_at(place_of(errand, move))}
+    transform={standing_at(marker.place())}
     role="button"
     tabindex="0"
-    aria-label={describe(errand, move)}
-    on.pointerenter={if not event.touch and not @is_tabbed_to { game.consider(move) }}
+    aria-label={marker.label()}
+    on.pointerenter={if not event.touch and not @is_tabbed_to { game.consider(marker) }}
     on.pointerleave={if not event.touch and not @is_tabbed_to { game.consider(none) }}
     on.pointermove={
       if not event.touch and @is_tabbed_to {
         @is_tabbed_to = false
-        game.consider(move)
+        game.consider(marker)
       }
     }
     on.mousedown.prevent={Window.focus("map")}
     on.focus={
       @is_tabbed_to = true
-      game.consider(move)
-      viewport.bring_into_view(place_of(errand, move), 0.7 * @marker_width)
+      game.consider(marker)
+      viewport.bring_into_view(marker.place(), 0.7 * @marker_width)
     }
     on.blur={
       @is_tabbed_to = false
@@ -172,7 +156,7 @@ view Marker(errand: Errand, move: Move, children: view()) {
       if event.key is "Enter" | " " {
         event.stop_propagation()
         event.prevent_default()
-        if not event.repeat { game.go(move) }
+        if not event.repeat { game.go(marker.move()) }
       } else if game.has_keys and event.key.starts_with("Arrow") {
         // The player is aiming at a door, so Enter should now knock there.
         Window.focus("map")
