@@ -1,7 +1,9 @@
 import ./camera { Point }
+import ./forecast
 import ./game
 import ./home { Home }
 import ./map { CityMap }
+import ./markers { Marker }
 import ./round_parts { Heading }
 import ./search_screen
 import ./sorting_office { ByChance, SortingOffice }
@@ -22,8 +24,8 @@ fn tap(pixel: Point) {
   }
 }
 
-fn hold(pixel: Point) {
-  if game.play is :walking(attempt) { walk_marks.hold(attempt.route, pixel) }
+fn marker_at(pixel: Point) -> Marker? {
+  if game.play is :walking(attempt) { walk_marks.marker_at(attempt.route, pixel) } else { none }
 }
 
 view Page() {
@@ -38,10 +40,10 @@ view Page() {
       }
     </div>
     <CityMap
-      is_held={game.is_held}
+      is_long_press_used={forecast.is_finger_asking}
       on.tap={tap(value)}
-      on.hold={hold(value)}
-      on.release={game.hold(none)}
+      on.long_press={forecast.ask_by_finger(marker_at(value))}
+      on.release={forecast.ask_by_finger(none)}
     >
       match game.play {
         :off_duty => <stroll.Marks/>

@@ -5,8 +5,8 @@ import ./attempt { Attempt }
 import ./city { Address }
 import ./districts { whole_city }
 import ./errands
+import ./forecast
 import ./links { Deal }
-import ./markers { Marker }
 import ./progress
 import ./rounds { Round }
 import ./search { Search }
@@ -24,12 +24,6 @@ var seed: Deal = 0
 
 // Whether the first screen is showing in place of a link that leads nowhere.
 pub var is_link_broken = false
-
-// The marker that the pointer or the focus is on.
-pub var considered: Marker? = none
-
-// Whether a finger is being held on a marker.
-pub var is_held = false
 
 // The shortest walk, while it's shown in place of the player's.
 pub var answer: Walk? = none
@@ -127,15 +121,8 @@ pub fn show_hint() {
   if Window.matches_media("(orientation: portrait)") { Window.scroll("desk", 0, 0) }
 }
 
-pub fn consider(marker: Marker?) { @considered = marker }
-
-pub fn hold(marker: Marker?) {
-  @considered = marker
-  @is_held = marker is not none
-}
-
 pub fn go(move: Move) {
-  @considered = none
+  forecast.clear()
   if edit @play is :walking(current) and current.route.allows(move) {
     leg = current.route.leg_for(move)
     current.go(move)
@@ -190,6 +177,6 @@ pub fn toggle_answer() {
 fn clear_route_marks() {
   animate_stride.stop()
   @stride = 1.0
-  @considered = none
+  forecast.clear()
   @answer = none
 }

@@ -20,37 +20,37 @@ task follow_input {
   }
 }
 
-// It reports a finger that rests on it for half a second, and then that finger's release. If the
-// hold was put to use, as `is_held` says, the release isn't a tap.
-pub view CityMap(is_held: Bool, children: view(), on.tap: Point, on.hold: Point, on.release) {
+// A long press is a finger that rests on the map for half a second. If that was put to use, the
+// finger's release is reported too. Otherwise it's just a slow tap.
+pub view CityMap(is_long_press_used: Bool, children: view(), on.tap: Point, on.long_press: Point, on.release) {
   var pointers = gestures.Pointers.new()
   var taps = gestures.Taps.new()
 
   fn press(event: PointerEvent) {
     @pointers.press(event)
     if event.touch and @pointers.count() == 1 {
-      hold(Point { x: event.x, y: event.y })
+      time_press(Point { x: event.x, y: event.y })
     } else {
-      hold.stop()
+      time_press.stop()
     }
   }
 
-  action hold(pixel: Point) {
+  action time_press(pixel: Point) {
     restart if running
 
     await sleep(500ms)
-    await on.hold(pixel)
+    await on.long_press(pixel)
   }
 
   fn slide(event: PointerEvent) {
     motion = @pointers.move(event) else return
-    hold.stop()
+    time_press.stop()
     viewport.follow(motion)
   }
 
   // The first half of a double click may move the map, so the second would land on the wrong house.
   fn lift(event: PointerEvent) {
-    if @pointers.lift(event) and not is_held and not @taps.is_double(event) {
+    if @pointers.lift(event) and not is_long_press_used and not @taps.is_double(event) {
       tap(Point { x: event.x, y: event.y })
     }
 
@@ -58,8 +58,8 @@ pub view CityMap(is_held: Bool, children: view(), on.tap: Point, on.hold: Point,
   }
 
   fn release() {
-    hold.stop()
-    if is_held { on.release() }
+    time_press.stop()
+    if is_long_press_used { on.release() }
   }
 
   // A tap during a flight can't have been aimed.
@@ -94,7 +94,7 @@ pub view CityMap(is_held: Bool, children: view(), on.tap: Point, on.hold: Point,
         @pointers.cancel(event)
         release()
       }
-      // A browser's own menu for a long press would cut a hold short.
+      // A browser's own menu for a long press would cut it short.
       on.contextmenu={if event.touch { event.prevent_default() }}
       on.wheel.prevent={viewport.follow(gestures.wheel(event, always_zooms: true))}
       on.keydown={press_key(event)}

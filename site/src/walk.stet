@@ -268,6 +268,10 @@ pub fn Walk.undo(edit self) {
   _ = @legs.pop()
 }
 
+pub fn in_steps(count: Int) -> Text {
+  if count == 1 { "1 step" } else { "{count.with_commas()} steps" }
+}
+
 // Three stars leave a twentieth to spare, since nobody can judge a billion steps exactly by eye.
 pub fn stars(steps: Int, fewest: Int) -> Int {
   require fewest >= 0

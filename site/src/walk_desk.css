@@ -14,18 +14,6 @@
 .price { margin: 0; font-size: 0.85rem; }
 .practice { margin: 0; color: var(--post-red); font-weight: 700; }
 
-/* It stays in view, since nobody can scroll the desk while they're on a marker. */
-.forecast {
-  position: sticky;
-  bottom: 0;
-  margin: 0;
-  padding: 0.5rem 0.75rem;
-  border-radius: 0.5rem;
-  background: #fff0a8;
-  box-shadow: 0 0 0.75rem #0005;
-  outline: 1px solid transparent; /* A contrast theme draws this in place of the shadow. */
-}
-
 /* With keys, the hint has to fit below these. */
 @media (max-width: 50rem) and (orientation: portrait) {
   .scores.tight { display: flex; justify-content: space-between; padding: 0 0.5rem; }

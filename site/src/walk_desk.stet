@@ -1,15 +1,12 @@
 // The desk during a route round.
 import ./attempt { Attempt }
+import ./forecast
 import ./game
 import ./key_desk { FenceButton, KeysLeft, Resident }
 import ./planner
 import ./residents { name_at, numbered }
 import ./round_parts { Result, Story }
-import ./walk { Walk }
-
-fn in_steps(count: Int) -> Text {
-  if count == 1 { "1 step" } else { "{count.with_commas()} steps" }
-}
+import ./walk { Walk, in_steps }
 
 pub view Panel(attempt: Attempt) {
   route = attempt.route
@@ -52,11 +49,7 @@ pub view Panel(attempt: Attempt) {
     <p class="position" role="status">"You're at " <b>{numbered(route.position())}</b></p>
     <Bag route={route}/>
   }
-  if game.considered is some(marker) and route.allows(marker.move()) {
-    <p class="forecast">
-      "{marker.label()}: " <b>{in_steps(route.leg_for(marker.move()).steps())}</b>
-    </p>
-  }
+  <forecast.Cost route={route}/>
 }
 
 view Outcome(attempt: Attempt) {

@@ -5,6 +5,7 @@ import ./districts
 import ./doorstep { DoorMark }
 import ./drawing
 import ./fences { Footpath }
+import ./forecast
 import ./game
 import ./markers { Marker, house_place }
 import ./scenery
@@ -37,21 +38,21 @@ pub fn tap(route: Walk, pixel: Point) {
   if viewport.is_at_doors { game.go(:to_door(house)) } else { viewport.dive_toward(house) }
 }
 
-pub fn hold(route: Walk, pixel: Point) { game.hold(marker_at(route, pixel)) }
-
 fn marked(route: Walk) -> List<Marker> {
   if game.has_keys { markers.for_paths(route.paths()) } else { markers.for_errand(route.errand) }
 }
 
-fn marker_at(route: Walk, pixel: Point) -> Marker? {
+pub fn marker_at(route: Walk, pixel: Point) -> Marker? {
   if route.is_done() or game.has_keys and signs.is_on_door_number(pixel) { return none }
   in_reach = marked(route)
     .map(marker => (marker, viewport.pixel_of(marker.place()).distance_to(pixel)))
     .filter(pair => pair.1 <= @marker_reach)
 
   // A player's own footpaths may overlap, and then it's the one that was forecast.
-  if game.has_keys and in_reach.any(pair => some(pair.0) == game.considered) {
-    return game.considered
+  if game.has_keys
+      and forecast.of(route) is some(shown)
+      and in_reach.any(pair => pair.0 == shown.marker) {
+    return shown.marker
   }
 
   in_reach.min_by(pair => pair.1).map(pair => pair.0)
@@ -69,9 +70,7 @@ pub view Marks(route: Walk) {
   live legs = game.answer?.legs else walked(route.legs, game.stride)
 
   <Trail legs={@legs} kind={if game.answer is none { "walked" } else { "answer" }}/>
-  if game.considered is some(marker) and route.allows(marker.move()) {
-    <Trail legs={[route.leg_for(marker.move())]} kind="preview"/>
-  }
+  if forecast.of(route) is some(shown) { <Trail legs={[shown.leg]} kind="preview"/> }
   if game.has_keys { <Bearings route={route}/> }
   <g class.with-keys={game.has_keys}>
     for position, marker in marked(game.answer else route) key position {
@@ -122,36 +121,18 @@ fn standing_at(place: Point) -> Text {
   "translate({pixel.x.to_fixed(1)} {pixel.y.to_fixed(1)}) scale({@marker_width / 40.0})"
 }
 
-// Tab may pan markers to and fro under a mouse, so its forecast stays until the mouse itself moves.
-var is_tabbed_to = false
-
 // Only the keyboard gives a marker the focus. A finger would do so after its move had been made,
 // and so bring up a forecast of the way back.
 view MarkerButton(marker: Marker, children: view()) {
-  <g
+  <forecast.Asker
+    marker={marker}
     class="marker"
     transform={standing_at(marker.place())}
     role="button"
     tabindex="0"
     aria-label={marker.label()}
-    on.pointerenter={if not event.touch and not @is_tabbed_to { game.consider(marker) }}
-    on.pointerleave={if not event.touch and not @is_tabbed_to { game.consider(none) }}
-    on.pointermove={
-      if not event.touch and @is_tabbed_to {
-        @is_tabbed_to = false
-        game.consider(marker)
-      }
-    }
     on.mousedown.prevent={Window.focus("map")}
-    on.focus={
-      @is_tabbed_to = true
-      game.consider(marker)
-      viewport.bring_into_view(marker.place(), 0.7 * @marker_width)
-    }
-    on.blur={
-      @is_tabbed_to = false
-      game.consider(none)
-    }
+    on.focus={viewport.bring_into_view(marker.place(), 0.7 * @marker_width)}
     on.keydown={
       if event.key is "Enter" | " " {
         event.stop_propagation()
@@ -164,7 +145,7 @@ view MarkerButton(marker: Marker, children: view()) {
     }
   >
     children()
-  </g>
+  </forecast.Asker>
 }
 
 view LetterPin(number: Int, is_delivered: Bool) {
