@@ -1,12 +1,13 @@
 // The desk between rounds.
 import widgets/tabs
 
+import ./address_bar
+import ./city
 import ./game
 import ./progress
 import ./round_parts { Stars }
 import ./rounds { Round }
 import ./stroll
-import ./city
 
 table Tab | title: Str {
   rounds  | "Your rounds"
@@ -16,7 +17,7 @@ table Tab | title: Str {
 pub view Home() {
   live selected = if stroll.is_open { Tab.explore } else { Tab.rounds }
 
-  if game.is_link_broken {
+  if address_bar.is_link_broken {
     <p class="alert warning" role="alert">"That link doesn't lead to a round."</p>
   }
   <hgroup>

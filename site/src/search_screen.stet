@@ -1,5 +1,6 @@
 // What a search round adds to the desk and to the map.
 import ./camera { Point }
+import ./desk
 import ./districts { District }
 import ./doorstep { DoorMark, Doorstep }
 import ./envelope { Envelope }
@@ -17,7 +18,7 @@ pub fn tap(search: Search, pixel: Point) {
   if search.letter() is none { return }
   game.knock(house)
   viewport.reveal_neighbor(house)
-  game.show_hint()
+  desk.scroll_to_top()
 }
 
 pub view Marks(search: Search) {

@@ -1,6 +1,7 @@
 // Between rounds, the whole city is open to wander in.
 import ./camera { Point }
 import ./city { Address }
+import ./desk
 import ./doorstep { DoorMark, Doorstep }
 import ./fold_guide { FoldGuide }
 import ./residents
@@ -32,18 +33,13 @@ pub fn tap(pixel: Point) {
   @visited = house
   @is_open = true
   viewport.reveal_neighbor(house)
-  scroll_to("answer")
+  desk.scroll_to("answer")
 }
 
 fn visit(house: Address) {
   @visited = house
   viewport.center_on(house)
-  scroll_to("answer")
-}
-
-// On an upright screen, the desk shows only a little of this panel at a time.
-fn scroll_to(id: Str) {
-  if Window.matches_media("(orientation: portrait)") { Window.scroll_into_view(id) }
+  desk.scroll_to("answer")
 }
 
 pub view Marks() {
@@ -75,7 +71,7 @@ view Lookup() {
   fn look_up() {
     address = residents.read_address(@typed)
     @is_refused = address is none
-    if address is some(house) { visit(house) } else { scroll_to("lookup") }
+    if address is some(house) { visit(house) } else { desk.scroll_to("lookup") }
   }
 
   <form id="lookup" class="lookup" on.submit={look_up()}>

@@ -10,6 +10,7 @@ import ./game
 import ./markers { Marker, house_place }
 import ./scenery
 import ./signs { Signs }
+import ./stride
 import ./survey
 import ./viewport
 import ./walk { Leg, Walk }
@@ -58,16 +59,8 @@ pub fn marker_at(route: Walk, pixel: Point) -> Marker? {
   in_reach.min_by(pair => pair.1).map(pair => pair.0)
 }
 
-// The legs as far as the carrier has got, while the last one is still being walked.
-fn walked(legs: [Leg], part: F64) -> List<Leg> {
-  last = legs.last() else return legs
-  if part >= 1.0 { return legs }
-  reached: Address = last.from + (F64(last.gate - last.from) * part).to_int_clamped()
-  legs[..legs.size - 1] + [Leg { from: last.from, gate: reached, to: reached }]
-}
-
 pub view Marks(route: Walk) {
-  live legs = game.answer?.legs else walked(route.legs, game.stride)
+  live legs = game.answer?.legs else stride.so_far(route.legs)
 
   <Trail legs={@legs} kind={if game.answer is none { "walked" } else { "answer" }}/>
   if forecast.of(route) is some(shown) { <Trail legs={[shown.leg]} kind="preview"/> }
