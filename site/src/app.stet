@@ -2,13 +2,14 @@ import ./camera { Point }
 import ./forecast
 import ./game
 import ./home { Home }
+import ./key_screen
 import ./map { CityMap }
 import ./markers { Marker }
 import ./round_parts { Heading }
+import ./route_screen
 import ./search_screen
 import ./sorting_office { ByChance, SortingOffice }
 import ./stroll
-import ./walk_desk
 import ./walk_marks
 
 with SortingOffice = ByChance {}
@@ -36,7 +37,8 @@ view Page() {
       match game.play {
         :off_duty => <Home/>
         :searching(search) => <search_screen.Panel search={search}/>
-        :walking(attempt) => <walk_desk.Panel attempt={attempt}/>
+        :walking(attempt) if game.has_keys => <key_screen.Panel attempt={attempt}/>
+        :walking(attempt) => <route_screen.Panel attempt={attempt}/>
       }
     </div>
     <CityMap

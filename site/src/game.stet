@@ -25,7 +25,7 @@ var seed: Deal = 0
 pub var screens_shown = 0
 
 // The shortest walk, while it's shown in place of the player's.
-pub var answer: Walk? = none
+pub var shortest: Walk? = none
 
 pub live is_night = @round.is_night and @play is not :off_duty
 pub live has_keys = @round.plan() is :with_keys(_, _)
@@ -97,29 +97,24 @@ pub fn go(move: Move) {
 pub fn undo() {
   clear_route_marks()
   if edit @play is :walking(current) { current.undo() }
-  if @has_keys { desk.scroll_to_top() }
 }
 
 pub fn start_over() {
   clear_route_marks()
   if edit @play is :walking(current) { current.start_over() }
-  if @has_keys { desk.scroll_to_top() }
 }
 
-pub fn toggle_answer() {
-  if @answer is not none {
-    @answer = none
-  } else if edit @play is :walking(current) {
-    @answer = current.look()
+pub fn show_shortest() {
+  if edit @play is :walking(current) {
+    @shortest = current.look()
     if @link is some(shown) { progress.record_look(shown) }
-
-    // A walk with keys ends down among the doors, where little of the shortest would show.
-    if @has_keys { viewport.fly_to(@round.square()) }
   }
 }
+
+pub fn hide_shortest() { @shortest = none }
 
 fn clear_route_marks() {
   stride.finish()
   forecast.clear()
-  @answer = none
+  @shortest = none
 }

@@ -14,7 +14,7 @@
 .price { margin: 0; font-size: 0.85rem; }
 .practice { margin: 0; color: var(--post-red); font-weight: 700; }
 
-/* With keys, the hint has to fit below these. */
+/* The tight forms leave room for a hint below them. */
 @media (max-width: 50rem) and (orientation: portrait) {
   .scores.tight { display: flex; justify-content: space-between; padding: 0 0.5rem; }
   .scores.tight div { display: flex; align-items: baseline; gap: 0.4rem; }

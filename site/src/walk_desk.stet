@@ -1,58 +1,59 @@
-// The desk during a route round.
+// The parts of the desk that route rounds and rounds with keys share. A part that `is_tight` takes
+// less room on a phone.
 import ./attempt { Attempt }
-import ./forecast
 import ./game
-import ./key_desk { FenceButton, KeysLeft, Resident }
 import ./planner
-import ./residents { name_at, numbered }
-import ./round_parts { Result, Story }
+import ./residents { name_at }
+import ./round_parts { Result }
 import ./walk { Walk, in_steps }
 
-pub view Panel(attempt: Attempt) {
-  route = attempt.route
-
-  <dl class="scores" class.tight={game.has_keys}>
-    <div><dt>"Your steps"</dt><dd class="yours">{route.steps().with_commas()}</dd></div>
+pub view Scores(attempt: Attempt, is_tight: Bool = false) {
+  <dl class="scores" class.tight={is_tight}>
+    <div><dt>"Your steps"</dt><dd class="yours">{attempt.route.steps().with_commas()}</dd></div>
     <div><dt>"Fewest possible"</dt><dd class="fewest">{attempt.fewest().with_commas()}</dd></div>
   </dl>
-  if route.is_done() {
-    <Outcome attempt={attempt}/>
-    <p id="price" class="price">
-      "Once you've seen the shortest, later walks with these letters earn no stars."
-    </p>
-  } else if game.has_keys {
-    <Bag route={route}/>
+}
+
+// Its children are any buttons that make a move. The handlers hear what has just been done.
+pub view Buttons(route: Walk, children: view(), is_tight: Bool = false, on.take_back, on.look) {
+  fn toggle_shortest() {
+    if game.shortest is not none { return game.hide_shortest() }
+    game.show_shortest()
+    on.look()
   }
-  <div class="row" class.tight={game.has_keys}>
+
+  fn undo() {
+    game.undo()
+    on.take_back()
+  }
+
+  fn start_over() {
+    game.start_over()
+    on.take_back()
+  }
+
+  <div class="row" class.tight={is_tight}>
     if route.is_done() {
-      <button aria-describedby="price" on.click={game.toggle_answer()}>
-        if game.answer is none { "Show the shortest" } else { "Show mine" }
+      <button aria-describedby="price" on.click={toggle_shortest()}>
+        if game.shortest is none { "Show the shortest" } else { "Show mine" }
       </button>
     } else {
-      if game.has_keys { <FenceButton route={route}/> }
-      <button disabled={route.legs.is_empty()} on.click={game.undo()}>"Undo"</button>
+      children()
+      <button disabled={route.legs.is_empty()} on.click={undo()}>"Undo"</button>
     }
-    <button disabled={route.legs.is_empty()} on.click={game.start_over()}>"Start over"</button>
+    <button disabled={route.legs.is_empty()} on.click={start_over()}>"Start over"</button>
   </div>
-  if game.has_keys {
-    if not route.is_done() { <KeysLeft route={route}/> }
-    <Resident route={route}/>
-  }
-  if route.is_done() { return }
+}
+
+pub view PracticeNote(attempt: Attempt, is_tight: Bool = false) {
   if attempt.is_practice {
-    <p class="practice" class.tight={game.has_keys} role="status">
+    <p class="practice" class.tight={is_tight} role="status">
       "This walk is practice, since you've seen the shortest."
     </p>
   }
-  <Story/>
-  if not game.has_keys {
-    <p class="position" role="status">"You're at " <b>{numbered(route.position())}</b></p>
-    <Bag route={route}/>
-  }
-  <forecast.Cost route={route}/>
 }
 
-view Outcome(attempt: Attempt) {
+pub view Outcome(attempt: Attempt) {
   live by_street = planner.steps_by_street_alone(attempt.route.errand)
 
   extra = attempt.route.steps() - attempt.fewest()
@@ -68,10 +69,13 @@ view Outcome(attempt: Attempt) {
       " That was practice, so it earns no stars. “New letters” gives a round that counts."
     }
   </Result>
+  <p id="price" class="price">
+    "Once you've seen the shortest, later walks with these letters earn no stars."
+  </p>
 }
 
-view Bag(route: Walk) {
-  <ol class="bag" class.tight={game.has_keys}>
+pub view Bag(route: Walk, is_tight: Bool = false) {
+  <ol class="bag" class.tight={is_tight}>
     for at, house in route.errand.letters key at {
       <li class.delivered={route.has_served(house)}>
         <span class="tag">

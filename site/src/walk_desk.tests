@@ -34,13 +34,13 @@ test "a walk by the street alone is counted, and can be compared with the shorte
   expect tab.count(css(".earned")) == 1 and tab.count(css(".gate.used")) == 0
 
   tab.click("Show the shortest")
-  expect pieces(tab, ".trail.answer") > 0 and tab.count(css(".gate.used")) >= 1
+  expect pieces(tab, ".trail.shortest") > 0 and tab.count(css(".gate.used")) >= 1
   tab.click("Show mine")
-  expect tab.count(css(".answer")) == 0 and tab.count(css(".gate.used")) == 0
+  expect tab.count(css(".shortest")) == 0 and tab.count(css(".gate.used")) == 0
   tab.click("Show the shortest")
   tab.click("Start over")
   expect words(tab, ".yours") == "0"
-    and tab.count(css(".answer")) == 0
+    and tab.count(css(".shortest")) == 0
     and read_errand(tab) == errand
   tab.click("All rounds")
   expect tab.count(css(".rounds li:nth-child(9) .earned")) == 1 and tab.count(css(".earned")) == 1

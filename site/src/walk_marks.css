@@ -1,6 +1,6 @@
 .trail { fill: none; stroke-width: 23; stroke-linecap: round; pointer-events: none; }
 .walked { stroke: #1f6be0; }
-.answer { stroke: #e0329b; }
+.shortest { stroke: #e0329b; }
 .preview { stroke: #ffe14d; stroke-width: 11; }
 
 .marker { outline: none; }

@@ -60,13 +60,13 @@ pub fn marker_at(route: Walk, pixel: Point) -> Marker? {
 }
 
 pub view Marks(route: Walk) {
-  live legs = game.answer?.legs else stride.so_far(route.legs)
+  live legs = game.shortest?.legs else stride.so_far(route.legs)
 
-  <Trail legs={@legs} kind={if game.answer is none { "walked" } else { "answer" }}/>
+  <Trail legs={@legs} kind={if game.shortest is none { "walked" } else { "shortest" }}/>
   if forecast.of(route) is some(shown) { <Trail legs={[shown.leg]} kind="preview"/> }
   if game.has_keys { <Bearings route={route}/> }
   <g class.with-keys={game.has_keys}>
-    for position, marker in marked(game.answer else route) key position {
+    for position, marker in marked(game.shortest else route) key position {
       <MarkerButton marker={marker}>
         match marker {
           :letter(at, house) => <LetterPin
@@ -86,7 +86,7 @@ pub view Marks(route: Walk) {
 
 // What a player who has to find the doors goes by. The signs would hide some of the shortest.
 view Bearings(route: Walk) {
-  if game.answer is none {
+  if game.shortest is none {
     <DoorMark house={route.position()}>
       if not viewport.is_at_doors { <Signs/> }
     </DoorMark>

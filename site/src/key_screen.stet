@@ -1,12 +1,42 @@
-// What a round with keys adds to the desk.
+// A round with keys, in which the player finds the doors and opens their own footpaths.
 import icons { Icon }
 
+import ./attempt { Attempt }
+import ./desk
 import ./doorstep { Doorstep }
 import ./fences { far_apart }
+import ./forecast
 import ./game
+import ./round_parts { Story }
+import ./viewport
 import ./walk { Walk }
+import ./walk_desk { Bag, Buttons, Outcome, PracticeNote, Scores }
 
-pub view FenceButton(route: Walk) {
+// On a phone, everything down to the resident's hint has to fit without scrolling.
+pub view Panel(attempt: Attempt) {
+  route = attempt.route
+  is_done = route.is_done()
+
+  <Scores attempt={attempt} is_tight/>
+  if is_done { <Outcome attempt={attempt}/> } else { <Bag route={route} is_tight/> }
+  <Buttons
+    route={route}
+    is_tight
+    on.take_back={desk.scroll_to_top()}
+    // The walk ended down among the doors, where little of the shortest would show.
+    on.look={viewport.fly_to(game.round.square())}
+  >
+    <FenceButton route={route}/>
+  </Buttons>
+  if not is_done { <KeysLeft route={route}/> }
+  <Resident route={route}/>
+  if is_done { return }
+  <PracticeNote attempt={attempt} is_tight/>
+  <Story/>
+  <forecast.Cost route={route}/>
+}
+
+view FenceButton(route: Walk) {
   fn cross() {
     game.go(:over_fence)
 
@@ -28,7 +58,7 @@ pub view FenceButton(route: Walk) {
   </button>
 }
 
-pub view KeysLeft(route: Walk) {
+view KeysLeft(route: Walk) {
   <p class="keys" role="status">
     <b><Icon name={icons.key_round}/>"{route.keys_left().with_noun("key", "keys")} left"</b>
     <span id="fence-note">{fence_note(route)}</span>
@@ -47,7 +77,7 @@ fn fence_note(route: Walk) -> Text {
 }
 
 // The resident of the house where the player stands.
-pub view Resident(route: Walk) {
+view Resident(route: Walk) {
   house = route.position()
   has_just_had_letter =
     route.errand.letters.has(house) and route.legs.count(leg => leg.to == house) == 1
