@@ -10,7 +10,6 @@ import ./route_screen
 import ./search_screen
 import ./sorting_office { ByChance, SortingOffice }
 import ./stroll
-import ./walk_marks
 
 with SortingOffice = ByChance {}
 
@@ -21,12 +20,17 @@ fn tap(pixel: Point) {
   match game.play {
     :off_duty => stroll.tap(pixel)
     :searching(search) => search_screen.tap(search, pixel)
-    :walking(attempt) => walk_marks.tap(attempt.route, pixel)
+    :on_route(attempt) => route_screen.tap(attempt.route, pixel)
+    :with_keys(attempt) => key_screen.tap(attempt.route, pixel)
   }
 }
 
 fn marker_at(pixel: Point) -> Marker? {
-  if game.play is :walking(attempt) { walk_marks.marker_at(attempt.route, pixel) } else { none }
+  match game.play {
+    :off_duty | :searching(_) => none
+    :on_route(attempt) => route_screen.marker_at(attempt.route, pixel)
+    :with_keys(attempt) => key_screen.marker_at(attempt.route, pixel)
+  }
 }
 
 view Page() {
@@ -37,8 +41,8 @@ view Page() {
       match game.play {
         :off_duty => <Home/>
         :searching(search) => <search_screen.Panel search={search}/>
-        :walking(attempt) if game.has_keys => <key_screen.Panel attempt={attempt}/>
-        :walking(attempt) => <route_screen.Panel attempt={attempt}/>
+        :on_route(attempt) => <route_screen.Panel attempt={attempt}/>
+        :with_keys(attempt) => <key_screen.Panel attempt={attempt}/>
       }
     </div>
     <CityMap
@@ -50,7 +54,8 @@ view Page() {
       match game.play {
         :off_duty => <stroll.Marks/>
         :searching(search) => <search_screen.Marks search={search}/>
-        :walking(attempt) => <walk_marks.Marks route={attempt.route}/>
+        :on_route(attempt) => <route_screen.Marks route={attempt.route}/>
+        :with_keys(attempt) => <key_screen.Marks route={attempt.route}/>
       }
     </CityMap>
   </main>

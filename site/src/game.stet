@@ -1,7 +1,6 @@
 // The round that's being played.
 import ./attempt { Attempt }
 import ./city { Address }
-import ./desk
 import ./districts { whole_city }
 import ./errands
 import ./forecast
@@ -13,9 +12,9 @@ import ./sorting_office { SortingOffice }
 import ./stride
 import ./stroll
 import ./viewport
-import ./walk { Errand, Move, Walk }
+import ./walk { Errand, Leg, Move, Walk }
 
-pub type Play = off_duty | searching(Search) | walking(Attempt)
+pub type Play = off_duty | searching(Search) | on_route(Attempt) | with_keys(Attempt)
 
 pub var round = Round.first_morning
 pub var play = Play.off_duty
@@ -28,7 +27,6 @@ pub var screens_shown = 0
 pub var shortest: Walk? = none
 
 pub live is_night = @round.is_night and @play is not :off_duty
-pub live has_keys = @round.plan() is :with_keys(_, _)
 
 // The link to the letters on the desk, if they have one.
 pub live link = if @play is :off_duty { none } else { links.to(@round, @seed) }
@@ -38,7 +36,7 @@ task follow_looks {
   run while @link is some(shown) and progress.has_looked(shown)
   restart on @screens_shown
 
-  if edit @play is :walking(current) { current.recall_look() }
+  if edit @play is :on_route(current) | :with_keys(current) { current.recall_look() }
 }
 
 pub fn start(chosen: Round) {
@@ -53,10 +51,10 @@ pub fn open(chosen: Round, deal: Deal) {
   @seed = deal
   @play = match chosen.plan() {
     :search(beat, bag) => :searching(search.deal(beat, bag, deal))
-    :route(square, letters, paths) => :walking(Attempt(errands.deal(square, letters, paths, deal)))
+    :route(square, letters, paths) => :on_route(Attempt(errands.deal(square, letters, paths, deal)))
     :with_keys(ring, letters) => {
       bag = SortingOffice.deal(ring, letters, deal)
-      :walking(Attempt(Errand { start: bag.start, letters: bag.letters, paths: [], keys: ring }))
+      :with_keys(Attempt(Errand { start: bag.start, letters: bag.letters, paths: [], keys: ring }))
     }
   }
 
@@ -80,32 +78,32 @@ pub fn knock(house: Address) {
   }
 }
 
-pub fn go(move: Move) {
+// Returns the leg that the move added, or none if it was ignored.
+pub fn go(move: Move) -> Leg? {
   forecast.clear()
-  if edit @play is :walking(current) and current.route.allows(move) {
+  if edit @play is :on_route(current) | :with_keys(current) and current.route.allows(move) {
     leg = current.route.leg_for(move)
     current.go(move)
     if current.stars() is some(earned) { progress.record(@round, earned) }
     stride.begin(leg.steps())
-    if @has_keys {
-      viewport.reveal_door(leg.to)
-      desk.scroll_to_top()
-    }
+    return leg
   }
+
+  none
 }
 
 pub fn undo() {
   clear_route_marks()
-  if edit @play is :walking(current) { current.undo() }
+  if edit @play is :on_route(current) | :with_keys(current) { current.undo() }
 }
 
 pub fn start_over() {
   clear_route_marks()
-  if edit @play is :walking(current) { current.start_over() }
+  if edit @play is :on_route(current) | :with_keys(current) { current.start_over() }
 }
 
 pub fn show_shortest() {
-  if edit @play is :walking(current) {
+  if edit @play is :on_route(current) | :with_keys(current) {
     @shortest = current.look()
     if @link is some(shown) { progress.record_look(shown) }
   }

@@ -5,3 +5,8 @@
 @media (max-width: 50rem) and (orientation: portrait) {
   .keys, .keys span { font-size: 0.8rem; line-height: 1.2; }
 }
+
+/* A forecast shows just where a click would cross: in the circle, and not on a door's number. */
+.with-keys :global(.gate :is(rect, path)) { pointer-events: none; }
+.with-keys :global(.gate circle) { pointer-events: fill; }
+.with-keys :global(.numbers) { pointer-events: auto; }

@@ -22,7 +22,13 @@ task follow_input {
 
 // A long press is a finger that rests on the map for half a second. If that was put to use, the
 // finger's release is reported too. Otherwise it's just a slow tap.
-pub view CityMap(is_long_press_used: Bool, children: view(), on.tap: Point, on.long_press: Point, on.release) {
+pub view CityMap(
+  is_long_press_used: Bool,
+  children: view(),
+  on.tap: Point,
+  on.long_press: Point,
+  on.release,
+) {
   var pointers = gestures.Pointers.new()
   var taps = gestures.Taps.new()
 

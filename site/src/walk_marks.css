@@ -5,7 +5,7 @@
 
 .marker { outline: none; }
 .marker > :global(g) { transition: scale 0.15s; }
-.marker:is(:hover, :focus-visible) > :global(g) { scale: 1.25; }
+.marker:is(:hover, :focus-visible) > :global(g) { scale: var(--hover-scale); }
 .marker:focus-visible { outline: 2px solid var(--ink); }
 
 .pin rect { fill: #d42a1e; stroke: white; stroke-width: 3; }
@@ -23,8 +23,3 @@
 .face { fill: #f0c49a; }
 .cap { fill: #14224d; stroke: white; stroke-linejoin: round; }
 .smile { fill: none; stroke: #2d2a33; stroke-width: 1.5; stroke-linecap: round; }
-
-/* A forecast shows just where a click would cross: in the circle, and not on a door's number. */
-.with-keys .gate :is(rect, path) { pointer-events: none; }
-.with-keys .gate circle { pointer-events: fill; }
-.with-keys .numbers { pointer-events: auto; }

@@ -1,8 +1,8 @@
-// What a route round draws on the map: the trail, the footpaths, the letters and the carrier.
+// What route rounds and rounds with keys both draw on the map: the trail, the markers and the
+// carrier.
 import ./camera { Point }
 import ./city { Address }
 import ./districts
-import ./doorstep { DoorMark }
 import ./drawing
 import ./fences { Footpath }
 import ./forecast
@@ -13,61 +13,49 @@ import ./signs { Signs }
 import ./stride
 import ./survey
 import ./viewport
-import ./walk { Leg, Walk }
+import ./walk { Leg, Move, Walk }
+
+// Markers are drawn this many units wide, and then scaled to a width in pixels.
+const drawn_width = 40.0
+const gate_radius = 19.0
+
+// A marker grows by this much under the pointer. The stylesheet gets it as --hover-scale.
+const hover_scale = 1.25
 
 // In pixels. A marker suits the size of the map from high up, and grows with the houses close by.
-// Where doors are knocked at, it leaves room to tap those on either side.
-live marker_width = if game.has_keys and viewport.is_at_doors {
-  viewport.scale * 0.45
-} else {
+pub live usual_width =
   max(viewport.scale * 0.7, max(min(viewport.frame.width, viewport.frame.height) / 21.0, 26.0))
-}
 
-// How far from a marker's middle a tap counts. That takes in its corners, once it has grown under
-// the pointer. With keys, a tap beside a footpath has its own meaning, so it ends at the circle.
-live marker_reach = if game.has_keys {
-  1.25 * 19.0 / 40.0 * @marker_width
-} else {
-  max(0.8 * @marker_width, @marker_width / 2.0 + 15.0)
-}
+// The radius in pixels of a footpath's circle, once it has grown under the pointer.
+pub fn grown_gate_radius(width: F64) -> F64 { hover_scale * gate_radius / drawn_width * width }
 
-pub fn tap(route: Walk, pixel: Point) {
-  if marker_at(route, pixel) is some(marker) { return game.go(marker.move()) }
-  ring = route.errand.keys else return
-  house = viewport.house_under(pixel) else return
-  if not ring.cover(house) { return }
-  if viewport.is_at_doors { game.go(:to_door(house)) } else { viewport.dive_toward(house) }
-}
-
-fn marked(route: Walk) -> List<Marker> {
-  if game.has_keys { markers.for_paths(route.paths()) } else { markers.for_errand(route.errand) }
-}
-
-pub fn marker_at(route: Walk, pixel: Point) -> Marker? {
-  if route.is_done() or game.has_keys and signs.is_on_door_number(pixel) { return none }
-  in_reach = marked(route)
+// The markers whose middles are within `reach` of a pixel, with the nearest first.
+pub fn near(pixel: Point, among: [Marker], reach: F64) -> List<Marker> {
+  among
     .map(marker => (marker, viewport.pixel_of(marker.place()).distance_to(pixel)))
-    .filter(pair => pair.1 <= @marker_reach)
-
-  // A player's own footpaths may overlap, and then it's the one that was forecast.
-  if game.has_keys
-      and forecast.of(route) is some(shown)
-      and in_reach.any(pair => pair.0 == shown.marker) {
-    return shown.marker
-  }
-
-  in_reach.min_by(pair => pair.1).map(pair => pair.0)
+    .filter(pair => pair.1 <= reach)
+    .sorted_by(pair => pair.1)
+    .map(pair => pair.0)
 }
 
-pub view Marks(route: Walk) {
+// Its children go over the trail and under the markers, which are `width` pixels wide. It reports a
+// marker that's chosen by the keyboard. Taps go to the map.
+pub view WalkMarks(
+  route: Walk,
+  marked: [Marker],
+  width: F64,
+  children: view(),
+  on.choose: Move,
+  ...g,
+) {
   live legs = game.shortest?.legs else stride.so_far(route.legs)
 
   <Trail legs={@legs} kind={if game.shortest is none { "walked" } else { "shortest" }}/>
   if forecast.of(route) is some(shown) { <Trail legs={[shown.leg]} kind="preview"/> }
-  if game.has_keys { <Bearings route={route}/> }
-  <g class.with-keys={game.has_keys}>
-    for position, marker in marked(game.shortest else route) key position {
-      <MarkerButton marker={marker}>
+  children()
+  <g style.--hover-scale={hover_scale} ...>
+    for position, marker in marked key position {
+      <MarkerButton marker={marker} width={width} on.choose={on.choose(marker.move())}>
         match marker {
           :letter(at, house) => <LetterPin
             number={at + 1}
@@ -77,26 +65,11 @@ pub view Marks(route: Walk) {
         }
       </MarkerButton>
     }
-    <Carrier house={@legs.last()?.to else route.errand.start}/>
+    <Carrier house={@legs.last()?.to else route.errand.start} width={width}/>
 
     // The numbers go on top, since a footpath would hide the one that's north of it.
     if viewport.is_at_doors { <g class="numbers"><Signs/></g> }
   </g>
-}
-
-// What a player who has to find the doors goes by. The signs would hide some of the shortest.
-view Bearings(route: Walk) {
-  if game.shortest is none {
-    <DoorMark house={route.position()}>
-      if not viewport.is_at_doors { <Signs/> }
-    </DoorMark>
-  }
-  for at, house in route.errand.letters key at {
-    if not route.has_served(house) { continue }
-    <g transform={standing_at(house_place(house))}>
-      <LetterPin number={at + 1} is_delivered={true}/>
-    </g>
-  }
 }
 
 view Trail(legs: [Leg], kind: Literal) {
@@ -108,32 +81,28 @@ view Trail(legs: [Leg], kind: Literal) {
   <path class="trail {kind}" d={@path} transform={scenery.placement(@patch)}/>
 }
 
-// Markers are drawn 40 units wide.
-fn standing_at(place: Point) -> Text {
+pub fn standing_at(place: Point, width: F64) -> Text {
   pixel = viewport.pixel_of(place)
-  "translate({pixel.x.to_fixed(1)} {pixel.y.to_fixed(1)}) scale({@marker_width / 40.0})"
+  "translate({pixel.x.to_fixed(1)} {pixel.y.to_fixed(1)}) scale({width / drawn_width})"
 }
 
 // Only the keyboard gives a marker the focus. A finger would do so after its move had been made,
 // and so bring up a forecast of the way back.
-view MarkerButton(marker: Marker, children: view()) {
+view MarkerButton(marker: Marker, width: F64, children: view(), on.choose) {
   <forecast.Asker
     marker={marker}
     class="marker"
-    transform={standing_at(marker.place())}
+    transform={standing_at(marker.place(), width)}
     role="button"
     tabindex="0"
     aria-label={marker.label()}
     on.mousedown.prevent={Window.focus("map")}
-    on.focus={viewport.bring_into_view(marker.place(), 0.7 * @marker_width)}
+    on.focus={viewport.bring_into_view(marker.place(), 0.7 * width)}
     on.keydown={
       if event.key is "Enter" | " " {
         event.stop_propagation()
         event.prevent_default()
-        if not event.repeat { game.go(marker.move()) }
-      } else if game.has_keys and event.key.starts_with("Arrow") {
-        // The player is aiming at a door, so Enter should now knock there.
-        Window.focus("map")
+        if not event.repeat { on.choose() }
       }
     }
   >
@@ -141,7 +110,7 @@ view MarkerButton(marker: Marker, children: view()) {
   </forecast.Asker>
 }
 
-view LetterPin(number: Int, is_delivered: Bool) {
+pub view LetterPin(number: Int, is_delivered: Bool) {
   <g class="pin" class.delivered={is_delivered}>
     <rect x="-20" y="-15" width="40" height="30" rx="4"/>
     <path d="M-17-12l17 8 17-8"/>
@@ -158,17 +127,17 @@ view Gate(path: Footpath, legs: [Leg]) {
     legs.any(leg => min(leg.gate, leg.to) == path.low and max(leg.gate, leg.to) == path.high)
 
   <g class="gate" class.used={is_used} transform="rotate({if is_upright { 90 } else { 0 }})">
-    <circle r="19"/>
+    <circle r={gate_radius}/>
     <rect x="-19" y="-8" width="38" height="16" rx="2"/>
     <path d="M-11-8v16m7.3-16v16m7.3-16v16m7.3-16v16M-21-9h42m-42 18h42"/>
   </g>
 }
 
 // The carrier stands on the street as it's drawn, which shows what side of a footpath they're on.
-view Carrier(house: Address) {
+view Carrier(house: Address, width: F64) {
   bend = districts.around(house, survey.street_detail(viewport.eye).nearest())
 
-  <g class="carrier" transform={standing_at(camera.showing(bend.square()).middle())}>
+  <g class="carrier" transform={standing_at(camera.showing(bend.square()).middle(), width)}>
     <circle class="halo" r="18"/>
     <circle class="face" cy="3" r="9"/>
     <path class="cap" d="M-9 0l-2-8q11-7 22 0l-2 5 6 3z"/>
