@@ -44,18 +44,27 @@
 .quarter-c { --tint: #c9e2b6; --shade: #35753f; }
 .quarter-d { --tint: #c3d9ec; --shade: #33639f; }
 
-@media (max-width: 50rem) {
+/* These sheets know three kinds of screen. A media query can't take its sizes from a variable, so
+   each use spells them out, and has the kind's name beside it.
+
+   narrow   Up to 50rem (800px) wide. The desk is slimmer, and its padding and type are smaller.
+   stacked  Narrow and upright, as a phone is held. The desk is a strip below the map.
+   short    Upright, and up to 48rem (768px) high, so also stacked. A hint only just fits.
+
+   `upright_screens` in helpers.tests and `windows` in forecast.tests lie on either side of each. */
+
+@media (max-width: 50rem) { /* narrow */
   .game { grid-template-columns: 19rem 1fr; }
   .desk { gap: 0.5rem; padding: 0.5rem 1rem; }
 }
 
-@media (max-width: 50rem) and (orientation: portrait) {
+@media (max-width: 50rem) and (orientation: portrait) { /* stacked */
   .game { grid-template: "map" min(100vw + 3rem, 56dvh) "desk" minmax(0, 1fr) / 100%; height: 100dvh; }
   .tally { font-size: 0.875rem; }
 }
 
 /* A short screen has no row to spare, so a round's heading takes the place of the map's scale. */
-@media (max-height: 48rem) and (orientation: portrait) {
+@media (max-height: 48rem) and (orientation: portrait) { /* short */
   .game { position: relative; }
   .game .desk > header { position: absolute; grid-area: map; inset: auto 8rem 0 0.5rem; height: 3rem; }
   .game:has(.desk > header) .controls > span { display: none; }

@@ -14,19 +14,19 @@ p { margin: 0; }
 .gap { font-size: 0.85rem; }
 .gap b { color: var(--post-red); }
 
-@media (max-width: 50rem) {
+@media (max-width: 50rem) { /* narrow */
   .doorstep { gap: 0.25rem; padding: 0.5rem 0.75rem; }
   .remark, .gossip { font-size: 0.95rem; }
 }
 
-@media (max-width: 50rem) and (orientation: portrait) {
+@media (max-width: 50rem) and (orientation: portrait) { /* stacked */
   .doorstep { gap: 0.1rem; padding: 0.25rem 0.5rem; line-height: 1.2; }
   header { font-size: 0.85rem; }
   header :global(.avatar) { display: none; }
   .remark, .gossip { line-height: 1.2; }
 }
 
-@media (max-height: 48rem) and (orientation: portrait) {
+@media (max-height: 48rem) and (orientation: portrait) { /* short */
   .remark, .gossip { font-size: 0.875rem; }
   .gap { font-size: 0.8rem; }
 }

@@ -37,7 +37,7 @@ li { margin: 0; border: 1.5px dashed var(--shade); border-radius: 0.3rem; color:
   .choosing { outline-color: CanvasText; }
 }
 
-@media (max-width: 50rem) {
+@media (max-width: 50rem) { /* narrow */
   .envelope { padding: 0.3rem 0.7rem 0.6rem; }
   .recipient { font-size: 1rem; }
   .address { font-size: 1.2rem; }
@@ -45,7 +45,7 @@ li { margin: 0; border: 1.5px dashed var(--shade); border-radius: 0.3rem; color:
   li { flex: 0 1 2rem; }
 }
 
-@media (max-width: 50rem) and (orientation: portrait) {
+@media (max-width: 50rem) and (orientation: portrait) { /* stacked */
   .envelope { display: flex; flex-wrap: wrap; align-items: baseline; gap: 0 0.4rem; padding: 0.1rem 0.4rem 0.3rem; border-width: 3px; line-height: 1.2; rotate: none; }
   .stamp { display: none; }
   .recipient, .care-of { font-size: 0.875rem; }

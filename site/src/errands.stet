@@ -19,33 +19,28 @@ pub fn deal(square: Square, letters: Int, paths: Int, seed: Int) -> Errand {
   }
 }
 
-pub fn deal_with_keys(ring: Keys, letters: Size, seed: Int) -> Errand {
-  require ring.count > 0
-  claim result.keys == some(ring) and result.paths.is_empty() and result.letters.size == letters
-  claim ring.cover(result.start) and every house in result.letters { ring.cover(house) }
+pub fn deal_with_keys(keys: Keys, letters: Size, seed: Int) -> Errand {
+  require keys.count > 0
+  claim result.keys == some(keys) and result.paths.is_empty() and result.letters.size == letters
+  claim keys.cover(result.start) and every house in result.letters { keys.cover(house) }
   claim every at in 0..letters {
     result.letters[at] != result.start and not result.letters[..at].has(result.letters[at])
   }
 
   claim planner.shortest(result).steps()
-    < planner.shortest(Errand { ..result, keys: Keys { ..ring, count: ring.count - 1 } }).steps()
+    < planner.shortest(Errand { ..result, keys: Keys { ..keys, count: keys.count - 1 } }).steps()
 
   var rng = random.new(seed)
-  houses = ring.houses()
+  houses = keys.houses()
   loop {
-    var errand = Errand {
-      start: houses[rng.below(houses.size)],
-      letters: [],
-      paths: [],
-      keys: ring,
-    }
+    var errand = Errand { start: houses[rng.below(houses.size)], letters: [], paths: [], keys }
 
     while errand.letters.size < letters {
       house = houses[rng.below(houses.size)]
       if house != errand.start and not errand.letters.has(house) { errand.letters.push(house) }
     }
 
-    short_of_a_key = Errand { ..errand, keys: Keys { ..ring, count: ring.count - 1 } }
+    short_of_a_key = Errand { ..errand, keys: Keys { ..keys, count: keys.count - 1 } }
     if planner.shortest(errand).steps() < planner.shortest(short_of_a_key).steps() { return errand }
   }
 }

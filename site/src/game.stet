@@ -52,9 +52,9 @@ pub fn open(chosen: Round, deal: Deal) {
   @play = match chosen.plan() {
     :search(beat, bag) => :searching(search.deal(beat, bag, deal))
     :route(square, letters, paths) => :on_route(Attempt(errands.deal(square, letters, paths, deal)))
-    :with_keys(ring, letters) => {
-      bag = SortingOffice.deal(ring, letters, deal)
-      :with_keys(Attempt(Errand { start: bag.start, letters: bag.letters, paths: [], keys: ring }))
+    :with_keys(keys, letters) => {
+      bag = SortingOffice.deal(keys, letters, deal)
+      :with_keys(Attempt(Errand { start: bag.start, letters: bag.letters, paths: [], keys }))
     }
   }
 

@@ -23,7 +23,7 @@ pub fn asking_errand() -> Errand {
 pub data Dealt { start: Address, letters: List<Address> }
 
 pub Dealt is SortingOffice {
-  fn deal(self, _ring: Keys, letters: Size, _seed: Int) -> Mailbag {
+  fn deal(self, _keys: Keys, letters: Size, _seed: Int) -> Mailbag {
     expect letters == @letters.size
     Mailbag { start: @start, letters: @letters }
   }

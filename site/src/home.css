@@ -13,6 +13,6 @@ hgroup b { color: var(--post-red); }
 .ordinal { flex: none; width: 2rem; border-radius: 50%; background: #f5e2a4; font-weight: 700; line-height: 2rem; text-align: center; }
 .ordinal.night { background: #1d2549; color: #ffd66b; }
 
-@media (max-width: 50rem) {
+@media (max-width: 50rem) { /* narrow */
   h1 { font-size: 1.75rem; }
 }

@@ -8,8 +8,8 @@ import ./fences { Footpath }
 import ./keys { Keys }
 import ./walk { Errand, Leg, Walk }
 
-pub fn shortest(errand: Errand, ring: Keys) -> Walk {
-  require errand.keys == some(ring)
+pub fn shortest(errand: Errand, keys: Keys) -> Walk {
+  require errand.keys == some(keys)
     and errand.paths.is_empty()
     and not errand.letters.has(errand.start)
 
@@ -17,8 +17,8 @@ pub fn shortest(errand: Errand, ring: Keys) -> Walk {
   claim result.errand == errand and result.is_done()
 
   var best = search(errand, [], Int.max_value()) else panic("the street reaches every house")
-  all = openable(ring)
-  for choice in choices(errand, all, ring.count).sorted_by(choice => choice.at_least) {
+  all = openable(keys)
+  for choice in choices(errand, all, keys.count).sorted_by(choice => choice.at_least) {
     if choice.at_least >= best.steps { break }
     if search(errand, choice.fences.map(at => all[at]), best.steps) is some(plan) { best = plan }
   }
@@ -29,10 +29,10 @@ pub fn shortest(errand: Errand, ring: Keys) -> Walk {
 // A hint may lead over a fence from just one side, so its footpath opens only at these `gates`.
 data Fence { path: Footpath, gates: List<Address> }
 
-fn openable(ring: Keys) -> List<Fence> {
+fn openable(keys: Keys) -> List<Fence> {
   var gates = Map<Footpath, List<Address>>()
-  for house in ring.houses() {
-    if ring.crossing_from(house) is :by(path) { gates.get_or_insert(path, []).push(house) }
+  for house in keys.houses() {
+    if keys.crossing_from(house) is :by(path) { gates.get_or_insert(path, []).push(house) }
   }
 
   gates.map((path, houses) => Fence { path, gates: houses })
@@ -45,11 +45,15 @@ data Choice { fences: List<Int>, at_least: Int }
 // ends of each footpath that may yet be chosen.
 type Distances = List<List<Int>>
 
+// Each order that the letters could be visited in, from the stop `start`.
+data Tours { start: Int, orders: List<List<Int>> }
+
 fn choices(errand: Errand, among: [Fence], count: Int) -> List<Choice> {
   var stops: List<Address> = errand.letters + [errand.start], found = List<Choice>()
   for fence in among { stops.extend([fence.path.low, fence.path.high]) }
   by_street = stops.map(a => stops.map(b => doors_apart(a, b)))
-  add_choices(edit found, [], count, every_order(errand.letters.size), by_street)
+  tours = Tours { start: errand.letters.size, orders: every_order(errand.letters.size) }
+  add_choices(edit found, [], count, tours, by_street)
   found
 }
 
@@ -58,16 +62,15 @@ fn add_choices(
   edit found: List<Choice>,
   chosen: [Int],
   spare: Int,
-  orders: [List<Int>],
+  tours: Tours,
   between: Distances,
 ) {
-  at_least = orders.map(order => tour(order, between)).min() else panic("there's an order")
-  found.push(Choice { fences: chosen, at_least })
+  found.push(Choice { fences: chosen, at_least: tours.least_steps(between) })
   if spare == 0 { return }
-  first_end = orders[0].size + 1
+  first_end = tours.start + 1
   for low in first_end..between.size by 2 {
     shorter = shortened(between, low, if spare > 1 { low } else { first_end })
-    add_choices(edit found, chosen + [(low - first_end) / 2], spare - 1, orders, shorter)
+    add_choices(edit found, chosen + [(low - first_end) / 2], spare - 1, tours, shorter)
   }
 }
 
@@ -86,9 +89,13 @@ fn every_order(letters: Int) -> List<List<Int>> {
     .flat_map(order => List.filled_by(letters, at => order[..at] + [letters - 1] + order[at..]))
 }
 
+fn Tours.least_steps(self, between: Distances) -> Int {
+  @orders.map(order => tour(@start, order, between)).min() else panic("there's an order")
+}
+
 // The steps from the start to each letter in turn.
-fn tour(order: [Int], between: Distances) -> Int {
-  var here: Int = order.size, steps = 0
+fn tour(start: Int, order: [Int], between: Distances) -> Int {
+  var here = start, steps = 0
   for next in order {
     steps += between[here][next]
     here = next

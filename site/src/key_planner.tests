@@ -27,10 +27,10 @@ test "case 6: three keys save four billion steps" {
   expect planner.steps_by_street_alone(errand) == 4_294_967_297
 }
 
-fn any_errand(ring: Keys, letters: Int, seed: Int) -> Errand {
+fn any_errand(keys: Keys, letters: Int, seed: Int) -> Errand {
   var rng = random.new(seed)
-  houses = rng.sample(ring.houses(), letters + 1)
-  Errand { start: houses[0], letters: houses[1..], paths: [], keys: ring }
+  houses = rng.sample(keys.houses(), letters + 1)
+  Errand { start: houses[0], letters: houses[1..], paths: [], keys }
 }
 
 // A plain model, from the rules alone. It tries everything that a player can do, a door at a time.
@@ -100,12 +100,12 @@ test "among a round's 256 houses, no walk with two keys is shorter than the plan
 // These are the errands that a planner gets wrong if it takes every footpath to be open already.
 test "where the best footpaths can't be opened in time, no walk is shorter than the planner's" {
   set_time_limit(120s)
-  ring = Keys { count: 2, square: long_way }
-  (all, batch) = (openable(ring), each(0..4))
+  keys = Keys { count: 2, square: long_way }
+  (all, batch) = (openable(keys), each(0..4))
   var awkward = 0
   for seed in 40 * batch..40 * (batch + 1) {
-    errand = any_errand(ring, 3, seed)
-    steps = shortest(errand, ring).steps()
+    errand = any_errand(keys, 3, seed)
+    steps = shortest(errand, keys).steps()
     if choices(errand, all, 2).all(choice => choice.at_least >= steps) { continue }
     expect_fewest(long_way, 3, 2, seed)
     awkward += 1
@@ -121,8 +121,8 @@ test "in round 12's most awkward errands, no walk is shorter than the planner's"
 }
 
 test "it can pay to come back over a footpath against its hint" {
-  ring = Keys { count: 1, square: long_way }
-  best = shortest(Errand { start: 287, letters: [266, 295], paths: [], keys: ring }, ring)
+  keys = Keys { count: 1, square: long_way }
+  best = shortest(Errand { start: 287, letters: [266, 295], paths: [], keys }, keys)
   expect best.legs.map(leg => leg.to) == [266, 287, 295] and best.steps() == 10
 }
 

@@ -2,7 +2,7 @@
 .keys b { display: flex; align-items: center; gap: 0.3rem; color: var(--post-red); }
 .keys span { font-size: 0.85rem; }
 
-@media (max-width: 50rem) and (orientation: portrait) {
+@media (max-width: 50rem) and (orientation: portrait) { /* stacked */
   .keys, .keys span { font-size: 0.8rem; line-height: 1.2; }
 }
 

@@ -182,8 +182,8 @@ test "case 6: on a phone, the hint, the button, the keys and the numbers all sho
 
 // Round 12's houses, starting with those whose residents take the most room.
 fn wordiest() -> List<Address> {
-  :with_keys(ring, _) = Round.keys_to_the_city.plan() else panic("it has keys")
-  ring.houses().sorted_by(house => -residents.gossip_at(house).size - residents.name_at(house).size)
+  :with_keys(keys, _) = Round.keys_to_the_city.plan() else panic("it has keys")
+  keys.houses().sorted_by(house => -residents.gossip_at(house).size - residents.name_at(house).size)
 }
 
 test "on any upright screen, even the longest answer leaves everything readable"
@@ -361,13 +361,13 @@ test "the focus goes to the map when going over a fence leaves the button disabl
 test "in a real deal, the shortest that's shown can be walked in the fewest possible" {
   set_time_limit(240s)
   round = each(Round.ask_your_way, Round.keys_to_the_city)
-  :with_keys(ring, _) = round.plan() else panic("it has keys")
+  :with_keys(keys, _) = round.plan() else panic("it has keys")
   tab = open_round(round.title)
   letters = tab.texts(css(".bag b")).map(text => Address(number_in(text)))
-  best = planner.shortest(Errand { start: standing(tab).0, letters, paths: [], keys: ring })
+  best = planner.shortest(Errand { start: standing(tab).0, letters, paths: [], keys })
   for house in letters { walk_to(tab, house) }
   tab.click("Show the shortest")
-  expect tab.count(css(".gate.used")) == ring.count
+  expect tab.count(css(".gate.used")) == keys.count
   for path in best.paths() { expect tab.is_visible(footpath(path.low, path.high)) }
 
   tab.click("Start over")

@@ -13,7 +13,7 @@ pub fn shortest(errand: Errand) -> Walk {
   // That no other walk is shorter is only tested.
   claim result.errand == errand and result.is_done()
 
-  if errand.keys is some(ring) { return key_planner.shortest(errand, ring) }
+  if errand.keys is some(keys) { return key_planner.shortest(errand, keys) }
   var settled = List<Walk>(), seen = Set<(Address, List<Address>)>(), options = Heap<Option>()
   var current = Walk(errand)
   while not current.is_done() {

@@ -16,7 +16,7 @@ p { margin: 0; }
 
 .result h2 { display: flex; justify-content: space-between; margin: 0; font-size: 1.5rem; }
 
-@media (max-height: 48rem) and (orientation: portrait) {
+@media (max-height: 48rem) and (orientation: portrait) { /* short */
   header { gap: 0; font-size: 0.8rem; }
   h1 { font-size: 1rem; }
 }

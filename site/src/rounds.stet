@@ -36,7 +36,7 @@ pub table story(round: Round) -> Str {
 pub type Plan =
   | search(beat: District, bag: List<Mail>)
   | route(square: Square, letters: Int, paths: Int)
-  | with_keys(ring: Keys, letters: Size)
+  | with_keys(keys: Keys, letters: Size)
 
 const long_way_houses = Square { x: 16, y: 0, width: 16 }
 const four_corners_houses = Square { x: 32_760, y: 32_760, width: 16 }
@@ -62,7 +62,7 @@ pub fn Round.square(self) -> Square {
   match @plan() {
     :search(beat, _) => beat.square()
     :route(square, _, _) => square
-    :with_keys(ring, _) => ring.square
+    :with_keys(keys, _) => keys.square
   }
 }
 

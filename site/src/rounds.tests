@@ -17,8 +17,8 @@ test "every round can be dealt and finished" {
       errand = errands.deal(square, letters, paths, seed)
       expect planner.shortest(errand).steps() < planner.steps_by_street_alone(errand)
     }
-    :with_keys(ring, letters) => {
-      errand = errands.deal_with_keys(ring, letters, seed)
+    :with_keys(keys, letters) => {
+      errand = errands.deal_with_keys(keys, letters, seed)
       expect planner.shortest(errand).keys_left() == 0
     }
   }

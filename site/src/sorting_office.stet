@@ -7,14 +7,14 @@ import ./keys { Keys }
 pub data Mailbag { start: Address, letters: List<Address> }
 
 pub port SortingOffice {
-  deal(ring: Keys, letters: Size, seed: Int) -> Mailbag
+  deal(keys: Keys, letters: Size, seed: Int) -> Mailbag
 }
 
 pub data ByChance {}
 
 pub ByChance is SortingOffice {
-  fn deal(self, ring: Keys, letters: Size, seed: Int) -> Mailbag {
-    errand = errands.deal_with_keys(ring, letters, seed)
+  fn deal(self, keys: Keys, letters: Size, seed: Int) -> Mailbag {
+    errand = errands.deal_with_keys(keys, letters, seed)
     Mailbag { start: errand.start, letters: errand.letters }
   }
 }

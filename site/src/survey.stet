@@ -12,12 +12,21 @@ const street_levels = 3
 // it blends into the next level up, and `blend` goes from 0 to 1.
 pub data Detail { level: Order, blend: F64 }
 
+// The districts to draw are the largest that are no wider than this share of the camera's span. A
+// district that's shown whole fills 1 / 1.1 of the span, so the share is between that and half of
+// it, which picks its quarters. It also leaves room to zoom a little either way before they change.
+const widest_share = 0.62
+
+// How far through each doubling of the span a level begins to blend into the next. A district
+// that's shown whole is log2(2 * 1.1 * 0.62), or 0.45, of the way through, so it's drawn crisply.
+const blend_start = 0.65
+
 // When a district is shown whole, this is the level of its quarters.
 pub fn district_detail(camera: Camera) -> Detail {
-  height = (camera.span * 0.62).log2().clamp(1.0, F64(max_order - 1))
+  height = (camera.span * widest_share).log2().clamp(1.0, F64(max_order - 1))
   Detail {
     level: height.floor().to_int_clamped(1, max_order - 1),
-    blend: ((height - height.floor() - 0.65) / 0.35).clamp(0.0, 1.0),
+    blend: ((height - height.floor() - blend_start) / (1.0 - blend_start)).clamp(0.0, 1.0),
   }
 }
 

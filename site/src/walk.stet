@@ -75,8 +75,8 @@ pub type Walk { pub readonly errand: Errand, pub readonly legs: List<Leg> }
     if leg.opens is some(path) {
       leg.gate == leg.from
         and path.joins(leg.from, leg.to)
-        and @errand.keys is some(ring)
-        and ring.fit(leg.from, leg.to)
+        and @errand.keys is some(keys)
+        and keys.fit(leg.from, leg.to)
     }
   }
   // No key is spent that the player hasn't got, and no footpath costs two.
@@ -109,8 +109,8 @@ pub fn Walk.paths(self) -> List<Footpath> {
 
 pub fn Walk.keys_left(self) -> Int {
   claim result >= 0
-  claim if @errand.keys is some(ring) and @errand.paths.is_empty() {
-    result + @paths().size == ring.count
+  claim if @errand.keys is some(keys) and @errand.paths.is_empty() {
+    result + @paths().size == keys.count
   }
 
   (@errand.keys?.count else 0) - @legs.filter_map(leg => leg.opens).size
@@ -145,22 +145,22 @@ pub fn Walk.crossing(self) -> Crossing {
   spec here = @position()
   claim if result is :by(path) {
     path.joins(here, path.other_end(here))
-      and @errand.keys is some(ring)
-      and ring.fit(here, path.other_end(here))
+      and @errand.keys is some(keys)
+      and keys.fit(here, path.other_end(here))
       and (@keys_left() > 0 or @paths().has(path))
   }
 
   // Nobody is turned back who has a key, or whose footpath is open already.
   claim every neighbor: Address {
-    if @errand.keys is some(ring) and ring.fit(here, neighbor) and result is :refused(why) {
+    if @errand.keys is some(keys) and keys.fit(here, neighbor) and result is :refused(why) {
       why == :no_key
         and @keys_left() == 0
         and every path in @paths() { not path.joins(here, neighbor) }
     }
   }
 
-  ring = @errand.keys else return :refused(:no_key)
-  way = ring.crossing_from(@position())
+  keys = @errand.keys else return :refused(:no_key)
+  way = keys.crossing_from(@position())
   if way is :by(path) and @keys_left() == 0 and not @paths().has(path) {
     :refused(:no_key)
   } else {
@@ -173,14 +173,14 @@ pub fn Walk.offers(self, move: Move) -> Bool {
   claim if @errand.keys is not none and move is :to_letter(_) { not result }
   claim if move is :over_path(at) { result == (@paths().get(at) is not none) }
   claim if move is :over_fence { result == (@crossing() is not :refused(_)) }
-  claim if @errand.keys is some(ring) and move is :to_door(house) {
-    result == (ring.square.has(city.plot_of(house)) and house != @position())
+  claim if @errand.keys is some(keys) and move is :to_door(house) {
+    result == (keys.square.has(city.plot_of(house)) and house != @position())
   }
 
   match move {
     :to_letter(_) => @errand.keys is none and @errand.offers(move)
     :over_path(at) => 0 <= at < @paths().size
-    :to_door(house) => @errand.keys is some(ring) and ring.cover(house) and house != @position()
+    :to_door(house) => @errand.keys is some(keys) and keys.cover(house) and house != @position()
     :over_fence => @crossing() is :by(_)
   }
 }

@@ -15,7 +15,7 @@
 .practice { margin: 0; color: var(--post-red); font-weight: 700; }
 
 /* The tight forms leave room for a hint below them. */
-@media (max-width: 50rem) and (orientation: portrait) {
+@media (max-width: 50rem) and (orientation: portrait) { /* stacked */
   .scores.tight { display: flex; justify-content: space-between; padding: 0 0.5rem; }
   .scores.tight div { display: flex; align-items: baseline; gap: 0.4rem; }
   .scores.tight dd { font-size: 0.9rem; }

@@ -97,6 +97,7 @@ view MarkerButton(marker: Marker, width: F64, children: view(), on.choose) {
     tabindex="0"
     aria-label={marker.label()}
     on.mousedown.prevent={Window.focus("map")}
+    // The room is enough for the whole marker, once it has grown.
     on.focus={viewport.bring_into_view(marker.place(), 0.7 * width)}
     on.keydown={
       if event.key is "Enter" | " " {
