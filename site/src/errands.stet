@@ -19,29 +19,38 @@ pub fn deal(square: Square, letters: Int, paths: Int, seed: Int) -> Errand {
   }
 }
 
-pub fn deal_with_keys(keys: Keys, letters: Size, seed: Int) -> Errand {
+// All that's left to chance in a round with keys.
+pub data Mailbag { start: Address, letters: List<Address> }
+
+pub fn Mailbag.errand(self, keys: Keys) -> Errand {
+  claim result.start == @start and result.letters == @letters
+  claim result.keys == some(keys) and result.paths.is_empty()
+
+  Errand { start: @start, letters: @letters, paths: [], keys }
+}
+
+pub fn deal_with_keys(keys: Keys, letters: Size, seed: Int) -> Mailbag {
   require keys.count > 0
-  claim result.keys == some(keys) and result.paths.is_empty() and result.letters.size == letters
+  claim result.letters.size == letters
   claim keys.cover(result.start) and every house in result.letters { keys.cover(house) }
   claim every at in 0..letters {
     result.letters[at] != result.start and not result.letters[..at].has(result.letters[at])
   }
 
-  claim planner.shortest(result).steps()
-    < planner.shortest(Errand { ..result, keys: Keys { ..keys, count: keys.count - 1 } }).steps()
+  claim planner.shortest(result.errand(keys)).steps()
+    < planner.shortest(result.errand(Keys { ..keys, count: keys.count - 1 })).steps()
 
   var rng = random.new(seed)
-  houses = keys.houses()
+  (houses, one_fewer) = (keys.houses(), Keys { ..keys, count: keys.count - 1 })
   loop {
-    var errand = Errand { start: houses[rng.below(houses.size)], letters: [], paths: [], keys }
-
-    while errand.letters.size < letters {
+    var bag = Mailbag { start: houses[rng.below(houses.size)], letters: [] }
+    while bag.letters.size < letters {
       house = houses[rng.below(houses.size)]
-      if house != errand.start and not errand.letters.has(house) { errand.letters.push(house) }
+      if house != bag.start and not bag.letters.has(house) { bag.letters.push(house) }
     }
 
-    short_of_a_key = Errand { ..errand, keys: Keys { ..keys, count: keys.count - 1 } }
-    if planner.shortest(errand).steps() < planner.shortest(short_of_a_key).steps() { return errand }
+    fewest = planner.shortest(bag.errand(keys)).steps()
+    if fewest < planner.shortest(bag.errand(one_fewer)).steps() { return bag }
   }
 }
 

@@ -12,7 +12,7 @@ import ./sorting_office { SortingOffice }
 import ./stride
 import ./stroll
 import ./viewport
-import ./walk { Errand, Leg, Move, Walk }
+import ./walk { Leg, Move, Walk }
 
 pub type Play = off_duty | searching(Search) | on_route(Attempt) | with_keys(Attempt)
 
@@ -52,10 +52,8 @@ pub fn open(chosen: Round, deal: Deal) {
   @play = match chosen.plan() {
     :search(beat, bag) => :searching(search.deal(beat, bag, deal))
     :route(square, letters, paths) => :on_route(Attempt(errands.deal(square, letters, paths, deal)))
-    :with_keys(keys, letters) => {
-      bag = SortingOffice.deal(keys, letters, deal)
-      :with_keys(Attempt(Errand { start: bag.start, letters: bag.letters, paths: [], keys }))
-    }
+    :with_keys(keys, letters) =>
+      :with_keys(Attempt(SortingOffice.deal(keys, letters, deal).errand(keys)))
   }
 
   @screens_shown += 1

@@ -3,10 +3,11 @@ import test_tabs { BoundingBox, BrowserTab, css, open_blank_tab, wait }
 
 import ./city { Address }
 import ./districts { Square }
+import ./errands { Mailbag }
 import ./fences
 import ./keys { Keys }
 import ./planner
-import ./sorting_office { Mailbag, SortingOffice }
+import ./sorting_office { SortingOffice }
 import ./walk { Errand, Move, Walk }
 
 // The errand of the ticket's cases 1 to 5, in round 11.

@@ -129,13 +129,15 @@ test "it can pay to come back over a footpath against its hint" {
 test "a full-sized deal's fewest possible is the fewest, and it needs every key" {
   set_time_limit(300s)
   (square, letters, count) = each((long_way, 3, 2), (four_corners, 4, 3))
-  errand = errands.deal_with_keys(Keys { count, square }, letters, each(0..6))
+  keys = Keys { count, square }
+  errand = errands.deal_with_keys(keys, letters, each(0..6)).errand(keys)
   fewest = planner.shortest(errand).steps()
   expect fewest == fewest_steps(errand.start, errand.letters, count, square)
   expect fewest < fewest_steps(errand.start, errand.letters, count - 1, square)
 }
 
 test "whatever the seed, a deal takes more steps with one key fewer" (seed: u32) {
-  errand = errands.deal_with_keys(Keys { count: 2, square: long_way }, 3, seed)
+  keys = Keys { count: 2, square: long_way }
+  errand = errands.deal_with_keys(keys, 3, seed).errand(keys)
   expect planner.shortest(errand).steps() < fewest_steps(errand.start, errand.letters, 1, long_way)
 }

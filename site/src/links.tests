@@ -46,7 +46,7 @@ fn fingerprint(round: Round) -> u32 {
   for deal in 0..deal_count by 52_631_578 {
     errand = match round.plan() {
       :route(square, letters, paths) => errands.deal(square, letters, paths, deal)
-      :with_keys(keys, letters) => errands.deal_with_keys(keys, letters, deal)
+      :with_keys(keys, letters) => errands.deal_with_keys(keys, letters, deal).errand(keys)
       :search(_, _) => panic("it has no link")
     }
 

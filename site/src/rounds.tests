@@ -18,7 +18,7 @@ test "every round can be dealt and finished" {
       expect planner.shortest(errand).steps() < planner.steps_by_street_alone(errand)
     }
     :with_keys(keys, letters) => {
-      errand = errands.deal_with_keys(keys, letters, seed)
+      errand = errands.deal_with_keys(keys, letters, seed).errand(keys)
       expect planner.shortest(errand).keys_left() == 0
     }
   }
