@@ -1,21 +1,16 @@
-import test_tabs { BoundingBox, BrowserTab, css, wait }
+import test_tabs { BoundingBox, css }
 
 import ./city { Address }
-import ./helpers { is_inside, knock_at, number_in, open_on_phone, the_map, upright_screens, words }
+import ./helpers {
+  expect_readable, is_inside, is_readable, knock_at, open_on_phone, the_map, upright_screens,
+  written,
+}
 import ./residents { gossip_at, name_at }
 import ./rounds { Round }
 
 with test_tabs
 
-fn written(tab: BrowserTab) -> Address { number_in(words(tab, ".address")) }
-
-fn expect_readable(tab: BrowserTab) {
-  wait(1s)
-  desk = tab.bounding_box(css(".desk"))
-  for part in [".address", ".postcode", ".remark", ".gossip", ".gap"] {
-    expect is_inside(tab.bounding_box(css(part)), desk)
-  }
-}
+const letter_and_answer: List<Str> = [".address", ".postcode", ".remark", ".gossip", ".gap"]
 
 test "on a phone, a resident's words and the letter can be read without scrolling" {
   set_time_limit(120s)
@@ -24,12 +19,12 @@ test "on a phone, a resident's words and the letter can be read without scrollin
   tab = open_on_phone(title, width, height)
   if title != "Rainy day" {
     knock_at(tab, written(tab) ^ 1)
-    expect_readable(tab)
+    expect_readable(tab, letter_and_answer)
   }
 
   if title != "Dead of night" {
     knock_at(tab, written(tab))
-    expect_readable(tab)
+    expect_readable(tab, letter_and_answer)
   }
 }
 
@@ -56,7 +51,7 @@ test "on any upright screen, even the longest answer can be read, and leaves the
 
   for (width, height) in upright_screens {
     tab.resize(width, height)
-    expect_readable(tab)
+    expect_readable(tab, letter_and_answer)
     screen = BoundingBox { x: 0.0, y: 0.0, width: F64(width), height: F64(height) }
     for target in [css(".desk"), the_map(), "All rounds", "Back on track", "Show all"] {
       expect is_inside(tab.bounding_box(target), screen)
@@ -73,9 +68,9 @@ test "a knock brings its answer into view, though the desk was scrolled down to 
   tab = open_on_phone("Lights out", 375, 560)
   for house in [written(tab) ^ 1, written(tab) ^ 1, written(tab)] {
     tab.scroll_by(css(".desk"), 0.0, 1000.0)
-    expect not is_inside(tab.bounding_box(css(".address")), tab.bounding_box(css(".desk")))
+    expect not is_readable(tab, css(".address"))
     knock_at(tab, house)
-    expect_readable(tab)
+    expect_readable(tab, letter_and_answer)
   }
 }
 
@@ -84,5 +79,5 @@ test "on a phone that's on its side, a knock leaves the desk where it was scroll
   knock_at(tab, written(tab) ^ 1)
   tab.scroll_by(css(".desk"), 0.0, 200.0)
   knock_at(tab, written(tab) ^ 2)
-  expect is_inside(tab.bounding_box(css(".gossip")), tab.bounding_box(css(".desk")))
+  expect is_readable(tab, css(".gossip"))
 }

@@ -1,8 +1,9 @@
-import test_tabs { BrowserTab, css, open_blank_tab, open_tab, wait }
+import test_tabs { BrowserTab, css, open_tab }
 
 import ./helpers {
-  find, number_in, open_game, open_round, read_errand, tap_on, the_map, walk_the_shortest,
-  walk_the_street, walk_to, words,
+  choose_round, find, footpath, letter_for, marker_labels, number_in, open_game, open_round,
+  read_errand, read_number, tap_on, the_map, walk_the_shortest, walk_the_street, walk_to, words,
+  written,
 }
 
 with test_tabs
@@ -12,14 +13,9 @@ const invitation = "Send this page's address to give a friend the same letters."
 
 // The title, the scores, the start, the letters in order, and the keys or the footpaths.
 fn puzzle(tab: BrowserTab) -> List<Text> {
-  markers = List.filled_by(
-    tab.count(css(".marker")),
-    at => tab.name_of(css(":nth-child({at + 1} of .marker)")),
-  )
-
   ["h1", ".scores dd", ".position b, .doorstep .muted", ".bag b", ".keys b"].map(
     part => words(tab, part)
-  ) + markers
+  ) + marker_labels(tab)
 }
 
 // Checks the address's form too.
@@ -38,12 +34,7 @@ test "case 1: a round's address gives a friend's phone the same puzzle" {
   number = each(6, 7, 9, 10, 11, 12)
   tab = open_round(Round.all[number - 1].title)
   _ = deal_in_address(tab, number)
-
-  phone = open_blank_tab(browser: "friend")
-  phone.add_touch_screen()
-  phone.resize(375, 560)
-  phone.set_reduced_motion(true)
-  phone.visit(tab.address())
+  phone = open_game(address: tab.address(), window: (375, 560), has_touch: true, browser: "friend")
   expect puzzle(phone) == puzzle(tab) and phone.address() == tab.address()
   expect words(phone, "h1") == Round.all[number - 1].title and words(phone, ".yours") == "0"
 }
@@ -93,7 +84,7 @@ test "case 4: the address follows new letters and the next round, and the histor
   tab.click("Next round")
   expect words(tab, "h1") == "Dead of night" and tab.address() == "/"
   tab.click("All rounds")
-  tab.click(css(".rounds strong", text: "Garden gates"))
+  choose_round(tab, "Garden gates")
   walk_the_shortest(tab)
   tab.click("Next round")
   expect puzzle(open_game(address: "/?round=7&deal={deal_in_address(tab, 7)}")) == puzzle(tab)
@@ -165,7 +156,7 @@ test "case 7: a poor walk from a link leaves the best stars saved" {
   tab.store(:local, "longest-street", `{"stars":{"four_corners":3}}`)
   tab.visit("/?round=9&deal=77")
   walk_the_street(tab)
-  expect number_in(words(tab, ".yours")) > 2 * number_in(words(tab, ".fewest"))
+  expect read_number(tab, ".yours") > 2 * read_number(tab, ".fewest")
   expect tab.count(css(".result .earned")) == 1
   tab.reload()
   tab.click("All rounds")
@@ -177,14 +168,14 @@ test "a find-the-door round has no link, and the page's path is kept" {
   expect tab.address() == "/index.html?round=6&deal=0"
   for number in [1, 2, 3, 4, 5, 8] {
     tab.click("All rounds")
-    tab.click(css(".rounds strong", text: Round.all[number - 1].title))
+    choose_round(tab, Round.all[number - 1].title)
     expect tab.address() == "/index.html"
   }
 }
 
 test "a find-the-door round's result doesn't offer its address" {
   tab = open_round("First morning")
-  for _ in 0..3 { find(tab, number_in(words(tab, ".address"))) }
+  for _ in 0..3 { find(tab, written(tab)) }
   expect tab.is_visible(css(".result")) and not tab.is_visible(invitation)
 }
 
@@ -200,7 +191,7 @@ test "the desk follows an address that changes without a reload" {
   set_time_limit(120s)
   tab = open_game(address: "/?round=6&deal=0")
   linked = puzzle(tab)
-  tap_on(tab, "Letter for No.\u{a0}183")
+  tap_on(tab, letter_for(183))
   tab.visit("/?round=6&deal=0#typed")
   expect words(tab, ".yours") == "89" and tab.address() == "/?round=6&deal=0"
 
@@ -250,7 +241,7 @@ test "a look counts in every tab, but a walk that was finished before it keeps i
     open_game(address: garden_link),
   )
   walk_the_street(finished)
-  tap_on(halfway, "Footpath between No.\u{a0}196 and No.\u{a0}275")
+  tap_on(halfway, footpath(196, 275))
   expect not is_practice(halfway)
 
   look_at_the_shortest(looker)

@@ -1,11 +1,13 @@
 import test_tabs { BrowserTab, css }
 
-import ./helpers { find, number_in, open_game, open_round, the_map, walk_to, words }
+import ./helpers {
+  choose_round, find, number_in, open_game, open_round, the_map, walk_to, words, written,
+}
 
 with test_tabs
 
 fn deliver_all(tab: BrowserTab) {
-  while tab.count(css(".envelope")) > 0 { find(tab, number_in(words(tab, ".address"))) }
+  while tab.count(css(".envelope")) > 0 { find(tab, written(tab)) }
 }
 
 test "a round's best stars outlast a worse try, and a reload" {
@@ -13,7 +15,7 @@ test "a round's best stars outlast a worse try, and a reload" {
   tab.click("Start round 1")
   deliver_all(tab)
   tab.click("New letters")
-  find(tab, 15 - number_in(words(tab, ".address")))
+  find(tab, 15 - written(tab))
   deliver_all(tab)
   expect tab.count(css(".result .earned")) == 2
   tab.click("Next round")
@@ -28,7 +30,7 @@ test "a round's best stars outlast a worse try, and a reload" {
 test "a round that's left half done earns nothing" {
   tab = open_game()
   tab.click("Start round 1")
-  find(tab, number_in(words(tab, ".address")))
+  find(tab, written(tab))
   tab.click("All rounds")
   expect tab.count(css(".earned")) == 0 and tab.texts(css(".sign .last"))[1] == "to 4,294,967,295"
 }
@@ -42,7 +44,7 @@ test "a knock between rounds is answered" {
 test "four wrong doors earn one star, and that's what is saved" {
   tab = open_game()
   tab.click("Start round 1")
-  for ahead in 1..=4 { find(tab, (number_in(words(tab, ".address")) + ahead) % 16) }
+  for ahead in 1..=4 { find(tab, (written(tab) + ahead) % 16) }
   deliver_all(tab)
   expect tab.count(css(".result .earned")) == 1
   tab.reload()
@@ -52,12 +54,12 @@ test "four wrong doors earn one star, and that's what is saved" {
 test "two tabs that play at the same time keep each other's stars" {
   set_time_limit(120s)
   (first, second) = (open_round("First morning"), open_round("First morning"))
-  find(second, 15 - number_in(words(second, ".address")))
+  find(second, 15 - written(second))
   deliver_all(first)
   first.click("Next round")
   while first.count(css(".envelope")) > 0 {
     first.press_in(the_map(), "0")
-    find(first, number_in(words(first, ".address")))
+    find(first, written(first))
   }
 
   deliver_all(second)
@@ -70,7 +72,7 @@ test "a round can be finished even if its stars can't be saved" {
   tab = open_game()
   tab.set_storage_full(true)
   tab.click("Start round 1")
-  for _ in 0..3 { find(tab, number_in(words(tab, ".address"))) }
+  for _ in 0..3 { find(tab, written(tab)) }
   expect tab.count(css(".result .earned")) == 3
 }
 
@@ -78,7 +80,7 @@ test "a round has new letters each time" {
   tab = open_round("Pen pals")
   address = words(tab, ".address")
   tab.click("All rounds")
-  tab.click(css(".rounds strong", text: "Pen pals"))
+  choose_round(tab, "Pen pals")
   expect words(tab, ".address") != address
 }
 

@@ -2,7 +2,7 @@ import random
 
 import ./districts { Square }
 import ./errands
-import ./helpers { asking_errand }
+import ./helpers { across_the_city, asking_errand }
 import ./hilbert { Plot }
 import ./planner
 
@@ -16,13 +16,7 @@ test "case 1: a footpath is opened only from the side whose hint leads over it" 
 }
 
 test "case 6: three keys save four billion steps" {
-  errand = Errand {
-    start: 2_147_483_588,
-    letters: [715_827_872, 715_827_900, 2_147_483_650, 3_579_139_453],
-    paths: [],
-    keys: Keys { count: 3, square: four_corners },
-  }
-
+  errand = across_the_city.bag().errand(Keys { count: 3, square: four_corners })
   expect planner.shortest(errand).steps() == 77
   expect planner.steps_by_street_alone(errand) == 4_294_967_297
 }

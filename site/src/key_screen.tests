@@ -1,11 +1,11 @@
 import test_tabs { BrowserTab, css, wait }
 
 import ./city { Address }
-import ./camera { Point }
 import ./fences
 import ./helpers {
-  Dealt, asking, asking_errand, finger_on, footpath, is_inside, number_in, open_game, open_on_phone,
-  open_round, tap_at, tap_on, the_map, upright_screens, walk_to, words,
+  Dealt, across_the_city, asking, asking_errand, expect_readable, finger_on, footpath, is_inside,
+  is_readable, number_in, open_game, open_on_phone, open_round, read_number, spot_on, tap_at,
+  tap_on, the_map, upright_screens, walk_to, words,
 }
 import ./planner
 import ./residents
@@ -17,11 +17,7 @@ with test_tabs
 
 // Where the player is, their steps and their keys, as the desk has them.
 fn standing(tab: BrowserTab) -> (Int, Int, Int) {
-  (
-    number_in(words(tab, ".doorstep .muted")),
-    number_in(words(tab, ".yours")),
-    number_in(words(tab, ".keys b")),
-  )
+  (read_number(tab, ".doorstep .muted"), read_number(tab, ".yours"), read_number(tab, ".keys b"))
 }
 
 fn go_over_from(tab: BrowserTab, house: Int) {
@@ -90,12 +86,12 @@ test "case 3: the button follows the hint, and the marker leads back for nothing
     (272, 197, "outside the round"),
   ] {
     walk_to(tab, house)
-    expect number_in(words(tab, ".gossip")) == neighbor and tab.is_disabled("Over the fence")
+    expect read_number(tab, ".gossip") == neighbor and tab.is_disabled("Over the fence")
     expect words(tab, "#fence-note") == "That neighbor is {why}."
   }
 
   go_over_from(tab, 287)
-  expect standing(tab) == (266, 146, 1) and number_in(words(tab, ".gossip")) == 309
+  expect standing(tab) == (266, 146, 1) and read_number(tab, ".gossip") == 309
   tab.click("Over the fence")
   expect standing(tab) == (309, 147, 0)
   tab.click("Undo")
@@ -117,7 +113,7 @@ test "case 4: an open footpath needs no key, and an undo gives its key back"
     and words(tab, "#fence-note") == "This footpath is open already."
 
   for _ in 0..4 { tab.click("Undo") }
-  expect standing(tab) == (363, 75, 1) and number_in(words(tab, ".gossip")) == 404
+  expect standing(tab) == (363, 75, 1) and read_number(tab, ".gossip") == 404
   expect tab.count(css(".marker")) == 1 and tab.is_visible(footpath(303, 378))
   tab.click("Start over")
   expect standing(tab) == (392, 0, 2) and tab.count(css(".marker")) == 0
@@ -154,18 +150,8 @@ test "case 7: going over the fence can be the first move, and delivers a letter"
   expect standing(tab) == (303, 1, 1) and tab.texts(css(".bag .tag")) == ["✓", "2", "3"]
 }
 
-const across_the_city = Dealt {
-  start: 2_147_483_588,
-  letters: [715_827_872, 715_827_900, 2_147_483_650, 3_579_139_453],
-}
-
-fn expect_readable(tab: BrowserTab) {
-  wait(1s)
-  desk = tab.bounding_box(css(".desk"))
-  for part in [".scores", ".bag li", ".desk .row button", ".keys", ".doorstep p"] {
-    for box in tab.bounding_boxes(css(part)) { expect is_inside(box, desk) }
-  }
-
+fn expect_desk_to_fit(tab: BrowserTab) {
+  expect_readable(tab, [".scores", ".bag li", ".desk .row button", ".keys", ".doorstep p"])
   expect not tab.overflows_horizontally(css(".desk, .bag li"))
 }
 
@@ -175,9 +161,9 @@ test "case 6: on a phone, the hint, the button, the keys and the numbers all sho
   tab = open_on_phone("The keys to the city", 375, 560)
   walk_to(tab, 2_147_483_587)
   expect words(tab, ".fewest") == "77" and standing(tab) == (2_147_483_587, 1, 3)
-  expect number_in(words(tab, ".gossip")) == 715_827_902 and tab.is_enabled("Over the fence")
+  expect read_number(tab, ".gossip") == 715_827_902 and tab.is_enabled("Over the fence")
   expect words(tab, ".bag b") == "715,827,872 715,827,900 2,147,483,650 3,579,139,453"
-  expect_readable(tab)
+  expect_desk_to_fit(tab)
 }
 
 // Round 12's houses, starting with those whose residents take the most room.
@@ -194,7 +180,7 @@ test "on any upright screen, even the longest answer leaves everything readable"
     walk_to(tab, house)
     for (width, height) in upright_screens {
       tab.resize(width, height)
-      expect_readable(tab)
+      expect_desk_to_fit(tab)
       map = tab.bounding_box(the_map())
       expect not tab.bounding_boxes(css(".desk *")).any(box => box.overlaps(map))
     }
@@ -207,14 +193,14 @@ test "each kind of move, and taking one back, brings the hint into view"
   tab = open_on_phone("The keys to the city", 375, 560)
   for step in ["knock", "Over the fence", "marker", "Undo", "Start over"] {
     tab.scroll_by(css(".desk"), 0.0, 40.0)
-    expect not is_inside(tab.bounding_box(css(".bag")), tab.bounding_box(css(".desk")))
+    expect not is_readable(tab, css(".bag"))
     match step {
       "knock" => walk_to(tab, 2_147_483_587)
       "marker" => tab.tap(footpath(715_827_902, 2_147_483_587))
       else => tab.tap(step)
     }
 
-    expect_readable(tab)
+    expect_desk_to_fit(tab)
   }
 }
 
@@ -231,12 +217,6 @@ test "a tap from high up is free, and those outside the round or at the player's
   walk_to(tab, 256)
   tap_at(tab, 20.0, 140.0)
   expect standing(tab) == (256, 136, 2)
-}
-
-// Where on the map the middle of something is.
-fn middle_of(tab: BrowserTab, target: Str) -> Point {
-  (map, box) = (tab.bounding_box(the_map()), tab.bounding_box(target))
-  Point { x: box.x + box.width / 2.0 - map.x, y: box.y + box.height / 2.0 - map.y }
 }
 
 // Their hints lead east or west, and north or south.
@@ -256,9 +236,9 @@ test "on any screen, a footpath's marker and both of its houses can be tapped"
   // Each tap is on the side of a house that's toward the footpath, or else on its number.
   for turn, house in [near, far, near, far] {
     spot = if turn < 2 {
-      middle_of(tab, css(".door-mark circle")).toward(middle_of(tab, gate), 1.6)
+      spot_on(tab, css(".door-mark circle")).toward(spot_on(tab, gate), 1.6)
     } else {
-      middle_of(tab, css(".door-number", text: "{house}"))
+      spot_on(tab, css(".door-number", text: "{house}"))
     }
 
     tab.point_at(the_map(), spot.x, spot.y)
@@ -268,7 +248,7 @@ test "on any screen, a footpath's marker and both of its houses can be tapped"
   }
 
   // A finger can be a little high, where the marker is under the edge of a number.
-  middle = middle_of(tab, gate)
+  middle = spot_on(tab, gate)
   tap_at(tab, middle.x, middle.y - 4.0)
   expect standing(tab) == (near, steps + 4 * gap + 1, 1)
 }
@@ -283,7 +263,7 @@ test "a finger that's held on the player's own footpath shows its cost, and make
   finger_on(tab, footpath(303, 378))
   wait(1s)
   expect words(tab, ".forecast") == "Footpath between No. 303 and No. 378: 2 steps"
-  expect is_inside(tab.bounding_box(css(".forecast")), tab.bounding_box(css(".desk")))
+  expect is_readable(tab, css(".forecast"))
   tab.finger_up()
   expect standing(tab) == (302, 16, 1)
   tab.tap(footpath(303, 378))
@@ -297,12 +277,12 @@ test "where two footpaths overlap, a click crosses the one that was forecast"
   for house in [363, 364] { go_over_from(tab, house) }
   tab.resize(375, 560)
   tab.click("Show all")
-  (first, second) = (middle_of(tab, footpath(363, 404)), middle_of(tab, footpath(364, 403)))
+  (first, second) = (spot_on(tab, footpath(363, 404)), spot_on(tab, footpath(364, 403)))
   (_, steps, _) = standing(tab)
   for part in [0.0, 0.4, 0.6, 1.0] {
     spot = first.toward(second, part)
     tab.point_at(the_map(), spot.x, spot.y)
-    forecast = number_in(words(tab, ".forecast b"))
+    forecast = read_number(tab, ".forecast b")
     tap_at(tab, spot.x, spot.y)
     expect standing(tab).1 == steps + forecast
     tab.click("Undo")
@@ -312,7 +292,7 @@ test "where two footpaths overlap, a click crosses the one that was forecast"
 // Steers the middle of the map to a door that's in view, and knocks.
 fn knock_by_keys(tab: BrowserTab, house: Int) {
   loop {
-    door = middle_of(tab, css(".door-number", text: "{house}"))
+    door = spot_on(tab, css(".door-number", text: "{house}"))
     (across, down) = (door.x - 440.0, door.y - 490.0)
     if max(across.abs(), down.abs()) < 20.0 { return tab.press("enter") }
     if across.abs() >= 20.0 {

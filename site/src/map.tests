@@ -1,6 +1,9 @@
 import test_tabs { BrowserTab, css, wait }
 
-import ./helpers { finger_on, number_in, open_game, pieces, tap_at, tap_cell, the_map, words }
+import ./helpers {
+  finger_on, footpath, marker, open_game, pieces, read_number, spot_on, tap_at, tap_cell, the_map,
+  words,
+}
 
 with test_tabs
 
@@ -61,7 +64,7 @@ test "a touch that's canceled does nothing, and a pinch then zooms" {
 test "the wheel zooms in, and back out" {
   tab = open_game()
   tab.scroll_by(the_map(), 0.0, -300.0)
-  expect number_in(words(tab, ".controls b")) < 65_536
+  expect read_number(tab, ".controls b") < 65_536
   tab.scroll_by(the_map(), 0.0, 300.0)
   expect first_sign_place(tab) == "translate(240.0 240.0)"
 }
@@ -102,8 +105,8 @@ test "quick presses of a zoom button add up" {
 
 // Where on the map a shape's top left corner is.
 fn corner(tab: BrowserTab, selector: Str) -> (F64, F64) {
-  (map, box) = (tab.bounding_box(the_map()), tab.bounding_box(css(selector)))
-  ((box.x - map.x).round(), (box.y - map.y).round())
+  spot = spot_on(tab, css(selector), across: 0.0, down: 0.0)
+  (spot.x.round(), spot.y.round())
 }
 
 // The last sixteen houses are drawn, 200 pixels wide, with the very last in the middle of the map.
@@ -121,10 +124,10 @@ fn has_crosshair(tab: BrowserTab) -> Bool { tab.is_visible(css(".crosshair")) }
 test "after a link or a reload, a first tap or click on a footpath brings up no crosshair" {
   set_time_limit(120s)
   tab = open_game(address: "/?round=7&deal=5")
-  footpath = "Footpath between No.\u{a0}293 and No.\u{a0}474"
+  target = footpath(293, 474)
   is_touch = each(false, true)
   for _ in 0..2 {
-    if is_touch { tab.tap(footpath) } else { tab.click(footpath) }
+    if is_touch { tab.tap(target) } else { tab.click(target) }
     expect words(tab, ".yours") == "3" and not has_crosshair(tab)
     tab.reload()
     wait(100ms)
@@ -150,18 +153,18 @@ fn open_by(tab: BrowserTab, opening: Opening) {
 }
 
 fn make(tab: BrowserTab, gesture: Gesture) {
-  footpath = css(":nth-last-child(1 of .marker)")
+  last_footpath = marker(6)
   match gesture {
-    :click => tab.click(footpath)
-    :tap => tab.tap(footpath)
+    :click => tab.click(last_footpath)
+    :tap => tab.tap(last_footpath)
     :drag => {
-      tab.hover(footpath)
+      tab.hover(last_footpath)
       tab.pointer_down()
       tab.point_at(the_map(), 5.0, 5.0)
       tab.pointer_up()
     }
     :held_finger => {
-      finger_on(tab, footpath)
+      finger_on(tab, last_footpath)
       wait(500ms)
       tab.finger_up()
     }

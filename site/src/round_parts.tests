@@ -1,6 +1,9 @@
 import test_tabs { BrowserTab, css, wait }
 
-import ./helpers { Dealt, find, number_in, open_game, open_round, the_map, walk_to, words }
+import ./helpers {
+  Dealt, find, footpath, letter_for, open_game, open_round, spot_on, the_map, walk_to, words,
+  written,
+}
 import ./sorting_office { SortingOffice }
 
 with test_tabs
@@ -15,9 +18,9 @@ fn hold_key(tab: BrowserTab, key: Str) {
 
 // Drags a door that's in view to the middle of the map, where a key knocks.
 fn aim_at(tab: BrowserTab, house: Int) {
-  (map, door) =
-    (tab.bounding_box(the_map()), tab.bounding_box(css(".door-number", text: house.with_commas())))
-  tab.point_at(the_map(), door.x + door.width / 2.0 - map.x, door.y - 20.0 - map.y)
+  map = tab.bounding_box(the_map())
+  plate = spot_on(tab, css(".door-number", text: house.with_commas()), down: 0.0)
+  tab.point_at(the_map(), plate.x, plate.y - 20.0)
   tab.pointer_down()
   tab.point_at(the_map(), map.width / 2.0, map.height / 2.0)
   tab.pointer_up()
@@ -38,8 +41,8 @@ test "holding Space on the last letter leaves the result up, and a fresh press g
 test "holding Space on the map for First morning's last delivery leaves the result up" {
   set_time_limit(120s)
   tab = open_round("First morning")
-  for _ in 0..2 { find(tab, number_in(words(tab, ".address"))) }
-  aim_at(tab, number_in(words(tab, ".address")))
+  for _ in 0..2 { find(tab, written(tab)) }
+  aim_at(tab, written(tab))
   hold_key(tab, "space")
   expect words(tab, "h1") == "First morning" and tab.count(css(".result .earned")) == 3
 }
@@ -72,9 +75,9 @@ test "on a route, a long press of any control does just what a brief one does" {
   set_time_limit(120s)
   (key, link) = (each("space", "enter"), "/?round=6&deal=0")
   (brief, long) = (open_game(address: link), open_game(address: link, browser: "other"))
-  (first, last) = ("Letter for No.\u{a0}487", "Letter for No.\u{a0}183")
-  footpath = "Footpath between No.\u{a0}196 and No.\u{a0}275"
-  expect_alike(brief, long, key, [footpath, footpath, footpath, "Undo", "Zoom in", "Show all"])
+  (first, last) = (letter_for(487), letter_for(183))
+  path = footpath(196, 275)
+  expect_alike(brief, long, key, [path, path, path, "Undo", "Zoom in", "Show all"])
   expect_alike(brief, long, key, ["Start over", first, last, "Show the shortest", "Start over"])
   expect_alike(brief, long, key, [first, last, "Next round", "All rounds", "Start round 1"])
 }

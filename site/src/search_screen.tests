@@ -3,20 +3,18 @@ import test_tabs { BrowserTab, css }
 import ./city { Address, Side }
 import ./fences { Hint }
 import ./helpers {
-  find, is_inside, knock_at, number_in, open_game, open_round, tap_cell, tap_door, tap_on, the_map,
-  words,
+  choose_round, find, is_inside, knock_at, number_in, open_game, open_round, read_number, spot_on,
+  tap_at, tap_cell, tap_door, tap_on, the_map, words, written,
 }
 import ./rounds { Round }
 
 with test_tabs
 
-fn wanted(tab: BrowserTab) -> Int { number_in(words(tab, ".address")) }
-
 test "the first morning's letters go to the doors that have their numbers" {
   tab = open_round("First morning")
   for letter in 1..=3 {
     expect words(tab, ".tally") == "Letter {letter} of 3 · 0 wrong doors"
-    house = wanted(tab)
+    house = written(tab)
     expect words(tab, ".postcode li") == "{Char("ABCD"[house / 4])} {Char("ABCD"[house % 4])}"
     recipient = words(tab, ".recipient")
 
@@ -33,19 +31,19 @@ test "the first morning's letters go to the doors that have their numbers" {
 
 test "a wrong door gives its own postcode, and doesn't take the letter" {
   tab = open_round("First morning")
-  house = wanted(tab)
+  house = written(tab)
   tap_cell(tab, if house == 14 { 3 } else { 2 }, 0, 4)
   expect words(tab, ".remark")
     == "“Not for me, sorry. My postcode is D {if house == 14 { "D" } else { "C" }}.”"
 
   // This house is faded, since it's off the beat.
-  helpers.tap_at(tab, 860.0, 100.0)
-  expect words(tab, ".tally") == "Letter 1 of 3 · 1 wrong door" and wanted(tab) == house
+  tap_at(tab, 860.0, 100.0)
+  expect words(tab, ".tally") == "Letter 1 of 3 · 1 wrong door" and written(tab) == house
 }
 
 test "the postcode lights up on the right track, and a wrong turn can be taken back" {
   tab = open_round("The Old Town")
-  plot = city.plot_of(wanted(tab))
+  plot = city.plot_of(written(tab))
   expect tab.count(css(".postcode li")) == 5 and tab.count(css(".known")) == 0
   tap_cell(tab, plot.x, plot.y, 32)
   expect tab.count(css(".known")) == 1 and tab.count(css(".choosing:nth-child(2)")) == 1
@@ -60,16 +58,16 @@ test "the postcode lights up on the right track, and a wrong turn can be taken b
 
 test "a smudged letter is delivered by asking its neighbor" {
   tab = open_round("Rainy day")
-  find(tab, wanted(tab))
+  find(tab, written(tab))
   expect words(tab, ".remark") == "“That's for my neighbor.”"
   expect words(tab, ".gossip").contains("is {words(tab, ".recipient")} at")
-  tap_door(tab, number_in(words(tab, ".gossip")))
+  tap_door(tab, read_number(tab, ".gossip"))
   expect words(tab, ".tally") == "Letter 2 of 2 · 0 wrong doors"
 }
 
 test "a citywide postcode shows all sixteen letters, each in its quarter's color" {
   tab = open_round("Pen pals")
-  house = wanted(tab)
+  house = written(tab)
   letters = List.filled_by(16, depth => "{Char("ABCD"[(house >> (30 - 2 * depth)) % 4])}")
   expect tab.texts(css(".postcode li")) == letters
   for letter in ["A", "B", "C", "D"] {
@@ -81,15 +79,15 @@ test "a citywide postcode shows all sixteen letters, each in its quarter's color
 test "the first pen pal points the way to the second" {
   set_time_limit(120s)
   tab = open_round("Pen pals")
-  find(tab, wanted(tab))
-  expect number_in(words(tab, ".gossip")) == wanted(tab)
-  tap_door(tab, wanted(tab))
+  find(tab, written(tab))
+  expect read_number(tab, ".gossip") == written(tab)
+  tap_door(tab, written(tab))
   expect tab.count(css(".result .earned")) == 3
 }
 
 test "at night, only a knock shows a number or lights the postcode" {
   tab = open_round("Lights out")
-  next_door = wanted(tab) ^ 1
+  next_door = written(tab) ^ 1
   plot = city.plot_of(next_door)
   expect tab.count(css(".sign")) == 0
   tap_cell(tab, plot.x % 8, plot.y % 8, 8)
@@ -113,7 +111,7 @@ test "just two rounds are played in the dark, and those have no signs or numbers
   tab = open_game()
   var dark = List<Text>()
   for title in tab.texts(css(".rounds strong")) {
-    tab.click(css(".rounds strong", text: title))
+    choose_round(tab, title)
     is_dark = tab.count(css("main.dark")) == 1
     if is_dark { dark.push(title) }
     expect (tab.count(css(".lantern")) == 1) == is_dark
@@ -191,13 +189,13 @@ test "Dead of night can be played by the postcode, the fold and a neighbor's arr
 
     follow_postcode(tab)
     expect words(tab, ".remark") == "“That's for my neighbor.”" and tab.count(css(".known")) == 6
-    (recipient, house) = (words(tab, ".recipient"), number_in(words(tab, ".gossip")))
+    (recipient, house) = (words(tab, ".recipient"), read_number(tab, ".gossip"))
     numbers = tab.texts(css(".door-number")).map(text => number_in(text))
-    expect numbers.has(wanted(tab)) and not numbers.has(house)
+    expect numbers.has(written(tab)) and not numbers.has(house)
 
     tap_on(tab, css(".door-mark path"))
     expect words(tab, ".doorstep strong") == recipient
-      and number_in(words(tab, ".doorstep .muted")) == house
+      and read_number(tab, ".doorstep .muted") == house
     expect words(tab, ".result p") == "You delivered 2 letters, and knocked at 0 wrong doors."
     tab.click("New letters")
   }
@@ -207,7 +205,7 @@ test "a wrong door at dead of night tells how much of the postcode is right, and
   tab = open_round("Dead of night")
 
   // This house's postcode differs from the letter's only in the fourth place.
-  house = wanted(tab) ^ 16
+  house = written(tab) ^ 16
   plot = city.plot_of(house)
   for across in [64, 32, 16, 8, 4] { tap_cell(tab, plot.x % across, plot.y % across, across) }
   postcode = [1024, 256, 64, 16, 4, 1].map(size => "{Char("ABCD"[house / size % 4])}").join(" ")
@@ -215,7 +213,7 @@ test "a wrong door at dead of night tells how much of the postcode is right, and
   expect tab.count(css(".known")) == 3
 
   tab.click(css(".primary", text: "Back on track"))
-  right = city.plot_of(wanted(tab))
+  right = city.plot_of(written(tab))
   for across in [8, 4] { tap_cell(tab, right.x % across, right.y % across, across) }
   expect words(tab, ".tally") == "Letter 2 of 2 · 1 wrong door"
 }
@@ -226,7 +224,7 @@ fn is_told_astray(tab: BrowserTab) -> Bool {
 
 test "at night, a player who is one door off isn't told that they're astray" {
   tab = open_round("Lights out")
-  plot = city.plot_of(wanted(tab) ^ 1)
+  plot = city.plot_of(written(tab) ^ 1)
   for across in [8, 4] { tap_cell(tab, plot.x % across, plot.y % across, across) }
   expect not is_told_astray(tab)
 }
@@ -234,7 +232,7 @@ test "at night, a player who is one door off isn't told that they're astray" {
 test "a player who steers over the fence, as the neighbor says, isn't told that they're astray" {
   set_time_limit(120s)
   tab = open_round("Rainy day")
-  find(tab, wanted(tab))
+  find(tab, written(tab))
   gossip = words(tab, ".gossip")
   for (side, key) in [("north", "up"), ("east", "right"), ("south", "down"), ("west", "left")] {
     if not gossip.contains("to the {side},") { continue }
@@ -250,7 +248,8 @@ test "however far off a wrong door is, Back on track shows a whole district that
   set_time_limit(120s)
   tab = open_round("Dead of night")
   wrong_places = each(1..=6)
-  (wrong, right) = (city.plot_of(wanted(tab) ^ 4.pow(wrong_places - 1)), city.plot_of(wanted(tab)))
+  (wrong, right) =
+    (city.plot_of(written(tab) ^ 4.pow(wrong_places - 1)), city.plot_of(written(tab)))
   for across in [64, 32, 16, 8, 4] { tap_cell(tab, wrong.x % across, wrong.y % across, across) }
   expect is_told_astray(tab) == (wrong_places > 2)
 
@@ -267,7 +266,7 @@ test "however far off a wrong door is, Back on track shows a whole district that
 fn finish_old_town() -> BrowserTab {
   tab = open_round("The Old Town")
   for _ in 0..3 {
-    find(tab, wanted(tab))
+    find(tab, written(tab))
     tab.press_in(the_map(), "0")
   }
 
@@ -303,29 +302,26 @@ test "a tap on a door moves the map just when its resident tells of someone out 
 test "Back on track doesn't call the player away from the second pen pal, and leads back to them" {
   set_time_limit(120s)
   tab = open_round("Pen pals")
-  first = wanted(tab)
+  first = written(tab)
   find(tab, first)
   expect not is_told_astray(tab)
 
   tab.click("Show all")
   tab.click("Back on track")
-  for house in [first, wanted(tab)] {
+  for house in [first, written(tab)] {
     plate = tab.bounding_box(css(".door-number", text: house.with_commas()))
     expect is_inside(plate, tab.bounding_box(the_map()))
   }
 
-  tap_door(tab, wanted(tab))
+  tap_door(tab, written(tab))
   expect words(tab, ".result p") == "You delivered 2 letters, and knocked at 0 wrong doors."
 }
 
 // Where on the map the house on one side of the ringed one is, while the doors are showing.
 fn beside_ring(tab: BrowserTab, side: Side) -> (F64, F64) {
-  (map, ring) = (tab.bounding_box(the_map()), tab.bounding_box(css(".door-mark circle")))
+  ring = spot_on(tab, css(".door-mark circle"))
   plot = tab.bounding_box(css(".district-frame path:first-child")).width / 4.0
-  (
-    ring.x + ring.width / 2.0 - map.x + F64(side.dx) * plot,
-    ring.y + ring.height / 2.0 - map.y + F64(side.dy) * plot,
-  )
+  (ring.x + F64(side.dx) * plot, ring.y + F64(side.dy) * plot)
 }
 
 // Who it is that names the recipient.
@@ -335,16 +331,16 @@ type Teller = wrong_door | written_number | last_recipient
 fn hear_from(tab: BrowserTab, title: Str, teller: Teller) -> Hint {
   square = Round.all.first_where(round => round.title == title)?.square() else panic("no {title}")
   loop {
-    written = Address(wanted(tab))
+    on_envelope = written(tab)
     is_smudged = tab.count(css(".smudge")) == 1
-    own = fences.back_fence(written)
-    recipient = if is_smudged { own?.neighbor else panic("it has a fence") } else { written }
+    own = fences.back_fence(on_envelope)
+    recipient = if is_smudged { own?.neighbor else panic("it has a fence") } else { on_envelope }
     found = match teller {
       :last_recipient => own
       :written_number => if is_smudged { own } else { none }
       :wrong_door => Side.all
         .filter_map(side => fences.back_fence(try city.neighbor(recipient, side)))
-        .filter(hint => hint.neighbor == recipient and hint.house != written)
+        .filter(hint => hint.neighbor == recipient and hint.house != on_envelope)
         .first_where(hint => square.has(city.plot_of(hint.house)))
     }
 
@@ -358,7 +354,7 @@ fn hear_from(tab: BrowserTab, title: Str, teller: Teller) -> Hint {
       knock_at(tab, recipient)
     } else {
       tab.click("All rounds")
-      tab.click(css(".rounds strong", text: title))
+      choose_round(tab, title)
     }
   }
 }
@@ -388,9 +384,9 @@ test "whoever names the recipient, Back on track shows both their doors, from an
   }
 
   (x, y) = beside_ring(tab, hint.side)
-  helpers.tap_at(tab, x, y)
+  tap_at(tab, x, y)
   expect words(tab, ".remark") == "“For me? Thank you!”"
-    and number_in(words(tab, ".doorstep .muted")) == hint.neighbor
+    and read_number(tab, ".doorstep .muted") == hint.neighbor
 }
 
 test "Back on track lights once the named door is off the screen, or too far away to knock at" {

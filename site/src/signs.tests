@@ -1,6 +1,6 @@
 import test_tabs { css, wait }
 
-import ./helpers { number_in, open_game, open_round, tap_at, the_map, words }
+import ./helpers { open_game, open_round, read_number, spot_on, tap_at, the_map, words, written }
 
 with test_tabs
 
@@ -8,9 +8,8 @@ test "on a phone, a tap low on the right number delivers the letter" {
   tab = open_round("First morning")
   tab.resize(375, 560)
   wait(100ms)
-  map = tab.bounding_box(the_map())
-  plate = tab.bounding_box(css(".door-number", text: "{number_in(words(tab, ".address"))}"))
-  tap_at(tab, plate.x + plate.width / 2.0 - map.x, plate.y + plate.height * 0.85 - map.y)
+  spot = spot_on(tab, css(".door-number", text: "{written(tab)}"), down: 0.85)
+  tap_at(tab, spot.x, spot.y)
   expect words(tab, ".tally") == "Letter 2 of 3 · 0 wrong doors"
 }
 
@@ -37,6 +36,6 @@ test "on any screen and from any height, each sign and number stays in its own s
     }
 
     // The map repeats itself at each doubling of the height, and this has been through one.
-    expect tab.count(css(".sign")) > 0 and number_in(words(tab, ".controls b")) > 12
+    expect tab.count(css(".sign")) > 0 and read_number(tab, ".controls b") > 12
   }
 }

@@ -1,8 +1,7 @@
 import test_tabs { BoundingBox, BrowserTab, css, role, wait }
 
 import ./helpers {
-  is_readable, number_in, open_game, open_sized, tap_cell, tap_door, tap_on, the_map,
-  upright_screens, words,
+  is_readable, open_game, read_number, tap_cell, tap_door, tap_on, the_map, upright_screens, words,
 }
 
 with test_tabs
@@ -37,7 +36,7 @@ test "on every side, the arrow leads from the ringed house to the neighbor in th
   ] {
     go_to(tab, "{house}")
     expect words(tab, ".gossip").contains("to the {side},")
-      and number_in(words(tab, ".gossip")) == neighbor
+      and read_number(tab, ".gossip") == neighbor
     tap_on(tab, css(".door-mark circle"))
     expect words(tab, ".doorstep .muted") == "No. {house}"
     tap_on(tab, css(".door-mark path"))
@@ -175,7 +174,7 @@ fn scroll_to_foot(tab: BrowserTab, target: Str) {
 
 test "on a phone, a knock on the first screen is answered in view" {
   set_time_limit(120s)
-  tab = open_sized("/", 375, each(560, 667))
+  tab = open_game(window: (375, each(560, 667)), has_touch: true)
   while tab.count(css(".sign")) > 0 { tap_on(tab, css(".sign .first", text: "0")) }
   tap_door(tab, 2)
   expect_answer(tab, ["Bea Rao", "No. 2", "to the east, is Emmy Santos at No. 13.", "11 doors"])
@@ -186,7 +185,7 @@ test "on a phone, a knock on the first screen is answered in view" {
 
 test "on a phone, a typed number and a sight are answered in view, and keep the focus" {
   set_time_limit(120s)
-  tab = open_sized("/", 375, 560)
+  tab = open_game(window: (375, 560), has_touch: true)
   tab.click("Explore")
   tab.type("Visit any house", "357913941")
   scroll_to_foot(tab, "Go")
@@ -205,7 +204,7 @@ type Call = knock | knock_from_the_list | knock_by_key | go | sight
 test "on any upright screen, every call is answered in view, and leaves the map and the focus be" {
   set_time_limit(120s)
   call = Call.all[each(0..Call.all.size)]
-  tab = open_sized("/", 375, 560)
+  tab = open_game(window: (375, 560), has_touch: true)
   tab.click("Explore")
   go_to(tab, "3937053354")
   for (width, height) in upright_screens {
@@ -236,7 +235,7 @@ test "on any upright screen, every call is answered in view, and leaves the map 
 
 test "on a phone, a refusal of a number is in view too" {
   set_time_limit(120s)
-  tab = open_sized("/", 375, 560)
+  tab = open_game(window: (375, 560), has_touch: true)
   tab.click("Explore")
   tab.type("Visit any house", "1,5")
   scroll_to_foot(tab, "Go")

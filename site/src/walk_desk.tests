@@ -2,9 +2,9 @@ import test_tabs { BoundingBox, BrowserTab, css, wait }
 
 import ./city { Address }
 import ./helpers {
-  finger_on, footpath, is_inside, is_readable, letter_for, marker_for, number_in, open_game,
-  open_sized, open_round, pieces, play, read_errand, tap_at, tap_on, the_map, walk_the_shortest,
-  walk_the_street, walk_to, words,
+  choose_round, finger_on, footpath, is_inside, is_readable, letter_for, marker, marker_for,
+  open_game, open_round, pieces, play, read_errand, read_number, spot_on, tap_at, tap_on, the_map,
+  walk_the_shortest, walk_the_street, walk_to, words,
 }
 import ./walk { Errand, Move }
 
@@ -27,7 +27,7 @@ test "a walk by the street alone is counted, and can be compared with the shorte
   stops = (errand.letters + [errand.start]).sorted()
   (low, high) = (stops[0], stops[stops.size - 1])
   steps = high - low + min(errand.start - low, high - errand.start)
-  extra = steps - number_in(words(tab, ".fewest"))
+  extra = steps - read_number(tab, ".fewest")
   play(tab, planner.shortest(Errand { ..errand, paths: [] }))
   expect words(tab, ".result p")
     == "You could have saved {extra.with_commas()} steps. By the street alone, it takes {steps.with_commas()} steps."
@@ -58,7 +58,7 @@ test "a footpath costs what its preview says, and can be undone in mid-stride" {
   expect words(tab, ".forecast b") == "{steps} steps" and pieces(tab, ".preview") == steps
   tab.set_reduced_motion(false)
   tab.press("enter")
-  expect words(tab, ".yours") == "{steps}" and number_in(words(tab, ".position")) == ends[1]
+  expect words(tab, ".yours") == "{steps}" and read_number(tab, ".position") == ends[1]
 
   wait(100ms)
   tab.click("Undo")
@@ -93,8 +93,8 @@ test "a tap on the corner of a large letter counts, and one on empty ground does
   expect words(tab, ".yours") == "0"
 
   errand = read_errand(tab)
-  (map, pin) = (tab.bounding_box(the_map()), tab.bounding_box(marker_for(errand, :to_letter(0))))
-  tap_at(tab, pin.x - map.x + 4.0, pin.y - map.y + 4.0)
+  corner = spot_on(tab, letter_for(errand.letters[0]), across: 0.0, down: 0.0)
+  tap_at(tab, corner.x + 4.0, corner.y + 4.0)
   expect words(tab, ".yours") == "{(errand.letters[0] - errand.start).abs()}"
 }
 
@@ -128,8 +128,8 @@ fn doors_passed(errand: Errand, from: Address, move: Move) -> List<Address> {
 
 fn expect_to_show(tab: BrowserTab, errand: Errand, doors: [Address]) {
   here = doors.last() else errand.start
-  expect number_in(words(tab, ".yours")) == doors.size
-  expect number_in(words(tab, ".position")) == here and carrier_is_at(tab, here)
+  expect read_number(tab, ".yours") == doors.size
+  expect read_number(tab, ".position") == here and carrier_is_at(tab, here)
   tags = List.filled_by(errand.letters.size, at => if doors.has(errand.letters[at]) {
     "✓"
   } else {
@@ -171,7 +171,7 @@ test "the carrier isn't left behind if motion is turned off in mid-stride" {
   tab.set_reduced_motion(true)
   tab.press("enter")
   wait(2s)
-  expect carrier_is_at(tab, number_in(words(tab, ".position")))
+  expect carrier_is_at(tab, read_number(tab, ".position"))
 }
 
 test "a route that's copied from the shortest earns no stars, however often it's walked" {
@@ -219,7 +219,7 @@ fn stars_after(turns: [Turn]) -> Int {
     expect tab.has_text(css(".desk"), "This walk is practice") == has_looked
 
     if turn.is_shortest { walk_the_shortest(tab) } else { walk_the_street(tab) }
-    earned = walk.stars(number_in(words(tab, ".yours")), number_in(words(tab, ".fewest")))
+    earned = walk.stars(read_number(tab, ".yours"), read_number(tab, ".fewest"))
     shown = if has_looked { 0 } else { earned }
     saved = max(saved, shown)
     expect tab.count(css(".result .earned")) == shown and onlooker.count(css(".earned")) == saved
@@ -245,7 +245,7 @@ fn restart(tab: BrowserTab, how: Restart) {
     :new_letters => tab.click("New letters")
     :from_the_list => {
       tab.click("All rounds")
-      tab.click(css(".rounds strong", text: "Garden gates"))
+      choose_round(tab, "Garden gates")
     }
   }
 }
@@ -287,30 +287,27 @@ test "even on a phone, the price of a look is beside its button, and a practice 
   wait(100ms)
   walk_the_street(tab)
   tab.scroll_by(css(".desk"), 0.0, 1000.0)
-  desk = tab.bounding_box(css(".desk"))
   expect words(tab, ".price")
     == "Once you've seen the shortest, later walks with these letters earn no stars."
-  for target in [css(".price"), "Show the shortest"] {
-    expect is_inside(tab.bounding_box(target), desk)
-  }
+  expect is_readable(tab, css(".price")) and is_readable(tab, "Show the shortest")
 
   tab.click("Show the shortest")
   tab.click("Start over")
-  expect is_inside(tab.bounding_box(css(".practice")), desk)
+  expect is_readable(tab, css(".practice"))
 }
 
 // The ways to ask what a move costs.
 type Asking = pointer | tab_key | finger
 
-fn ask_cost(tab: BrowserTab, marker: Str, how: Asking) {
+fn ask_cost(tab: BrowserTab, target: Str, how: Asking) {
   match how {
-    :pointer => tab.hover(marker)
+    :pointer => tab.hover(target)
     :tab_key => {
       tab.focus(the_map())
-      while not tab.is_focused(marker) { tab.press("tab") }
+      while not tab.is_focused(target) { tab.press("tab") }
     }
     :finger => {
-      finger_on(tab, marker)
+      finger_on(tab, target)
       wait(500ms)
     }
   }
@@ -322,10 +319,10 @@ test "on a small laptop, the cost of the player's own footpath is in the window"
     ("/?round=12&deal=77", none, "Footpath between No. 715,827,903 and No. 2,147,483,584: 1 step"),
     ("/?round=11&deal=482913", some(378), "Footpath between No. 303 and No. 378: 1 step"),
   )
-  tab = open_sized(link, 1366, 650, has_touch: false)
+  tab = open_game(address: link, window: (1366, 650))
   if house is some(door) { walk_to(tab, door) }
   tab.click("Over the fence")
-  ask_cost(tab, css(".marker"), each(Asking.pointer, Asking.tab_key))
+  ask_cost(tab, marker(1), each(Asking.pointer, Asking.tab_key))
   expect words(tab, ".forecast") == cost and is_readable(tab, css(".forecast"))
 }
 
@@ -333,9 +330,9 @@ test "in a narrow window, there's a warning of a letter that's a billion steps a
   set_time_limit(120s)
   (width, height) = each((720, 790), (375, 560))
   how = each(Asking.pointer, Asking.tab_key, Asking.finger)
-  tab = open_sized("/?round=9&deal=77", width, height, has_touch: how == :finger)
+  tab = open_game(address: "/?round=9&deal=77", window: (width, height), has_touch: how == :finger)
   tab.scroll_by(css(".desk"), 0.0, each(0.0, 1000.0))
-  letter = "Letter for No.\u{a0}715,827,883"
+  letter = letter_for(715_827_883)
   ask_cost(tab, letter, how)
   expect words(tab, ".forecast") == "Letter for No. 715,827,883: 1,431,655,763 steps"
   expect is_readable(tab, css(".forecast")) and words(tab, ".yours") == "0"
@@ -351,9 +348,9 @@ test "however and wherever a cost is asked for, it can be read, and the map stay
   has_keys = each(false, true)
   how = each(Asking.pointer, Asking.tab_key, Asking.finger)
   link = if has_keys { "/?round=12&deal=77" } else { "/?round=10&deal=77" }
-  tab = open_sized(link, 375, 560, has_touch: how == :finger)
+  tab = open_game(address: link, window: (375, 560), has_touch: how == :finger)
   if has_keys { tab.click("Over the fence") }
-  marker = css(":nth-last-child(1 of .marker)")
+  target = marker(tab.count(css(".marker")))
   steps = words(tab, ".yours")
   for (width, height) in windows {
     tab.resize(width, height)
@@ -362,11 +359,11 @@ test "however and wherever a cost is asked for, it can be read, and the map stay
       tab.scroll_by(css(".desk"), 0.0, scrolled)
       still = css("#map, .carrier, .scores")
       before = tab.bounding_boxes(still)
-      ask_cost(tab, marker, how)
+      ask_cost(tab, target, how)
       (forecast, map) = (tab.bounding_box(css(".forecast")), tab.bounding_box(the_map()))
       expect is_inside(forecast, window) and is_readable(tab, css(".forecast"))
       expect not tab.overflows_horizontally(css(".forecast")) and not forecast.overlaps(map)
-      expect tab.bounding_boxes(still) == before and is_inside(tab.bounding_box(marker), map)
+      expect tab.bounding_boxes(still) == before and is_inside(tab.bounding_box(target), map)
 
       if how == :finger { tab.finger_up() }
       tab.focus(the_map())
@@ -381,7 +378,7 @@ test "a mouse that rests on the map doesn't take Tab's forecast away, until it m
   tab = open_game(address: "/?round=9&deal=77")
   tab.focus(the_map())
   for key in ["+", "+", "tab"] { tab.press(key) }
-  first = "Letter for No.\u{a0}715,827,883"
+  first = letter_for(715_827_883)
   tab.hover(first)
 
   // Tab pans the map, so markers come and go under the pointer.
@@ -400,10 +397,10 @@ test "a mouse that rests on the map doesn't take Tab's forecast away, until it m
 }
 
 // Taps each marker in turn, and returns what "Your steps" read after each.
-fn steps_after(tab: BrowserTab, markers: [Text]) -> List<Int> {
-  markers.map(marker => {
-    tap_on(tab, marker)
-    number_in(words(tab, ".yours"))
+fn steps_after(tab: BrowserTab, targets: [Text]) -> List<Int> {
+  targets.map(target => {
+    tap_on(tab, target)
+    read_number(tab, ".yours")
   })
 }
 
@@ -473,7 +470,7 @@ test "showing a route's shortest leaves the map and the steps alone, and has no 
 
 test "on a phone, a move in a route round leaves the desk where it was scrolled to" {
   set_time_limit(120s)
-  tab = open_sized("/?round=9&deal=77", 375, 560)
+  tab = open_game(address: "/?round=9&deal=77", window: (375, 560), has_touch: true)
   tab.scroll_by(css(".desk"), 0.0, 1000.0)
   scrolled = tab.bounding_boxes(css(".scores, .bag li"))
   tab.tap(letter_for(2_147_483_605))

@@ -1,13 +1,11 @@
 import test_tabs { css, wait }
 
 import ./helpers {
-  finger_on, is_inside, number_in, open_on_phone, open_round, tap_on, the_map, words,
+  finger_on, is_inside, is_readable, marker, open_on_phone, open_round, read_number, spot_on,
+  tap_on, the_map, words,
 }
 
 with test_tabs
-
-// They're counted from 1, with the letters before the footpaths.
-fn marker(number: Int) -> Text { css(":nth-child({number} of .marker)") }
 
 test "the map's keys still work after a click on a footpath" {
   tab = open_round("The long way round")
@@ -49,7 +47,7 @@ test "however a move is made, it costs what was forecast, and the forecast then 
   for input in Input.all {
     for target in [marker(1), marker(6)] {
       tab.focus(target)
-      forecast = number_in(words(tab, ".forecast b"))
+      forecast = read_number(tab, ".forecast b")
       tab.focus("All rounds")
       wait(1s)
       match input {
@@ -58,7 +56,7 @@ test "however a move is made, it costs what was forecast, and the forecast then 
         :enter | :space => tab.press_in(target, input.name)
       }
 
-      expect number_in(words(tab, ".yours")) == forecast
+      expect read_number(tab, ".yours") == forecast
       expect tab.count(css(".forecast, .preview")) == 0
       expect tab.count(css("#map:focus-within")) == 1
       tab.click("Start over")
@@ -83,8 +81,7 @@ test "from any height, Tab reaches every marker, and all of it is in view" {
     tab.press("tab")
     box = tab.bounding_box(marker(number))
     expect tab.is_focused(marker(number)) and words(tab, ".controls b") == across
-    expect map.x <= box.x and box.x + box.width <= map.x + map.width
-    expect map.y <= box.y and box.y + box.height <= map.y + map.height
+    expect is_inside(box, map)
 
     // A map that shows everything has no reason to move.
     expect tab.is_disabled("Show all") == (zooms == 0)
@@ -96,8 +93,8 @@ test "on a large screen, a click on the corner of a letter counts" {
   tab.resize(2560, 1300)
   tab.hover(marker(1))
   wait(1s)
-  (map, pin) = (tab.bounding_box(the_map()), tab.bounding_box(marker(1)))
-  tab.point_at(the_map(), pin.x - map.x + 4.0, pin.y - map.y + 4.0)
+  corner = spot_on(tab, marker(1), across: 0.0, down: 0.0)
+  tab.point_at(the_map(), corner.x + 4.0, corner.y + 4.0)
   expect tab.count(css(".forecast")) == 1
   tab.pointer_down()
   tab.pointer_up()
@@ -114,13 +111,13 @@ test "wherever the pointer brings up a forecast, a click makes that move" {
     for (across, down) in [(0.04, 0.04), (0.96, 0.96), (0.5, 0.02), (0.02, 0.5), (0.98, 0.26)] {
       tab.hover(target)
       wait(1s)
-      (map, box) = (tab.bounding_box(the_map()), tab.bounding_box(target))
-      tab.point_at(the_map(), box.x + across * box.width - map.x, box.y + down * box.height - map.y)
+      spot = spot_on(tab, target, across: across, down: down)
+      tab.point_at(the_map(), spot.x, spot.y)
       if tab.count(css(".forecast")) == 0 { continue }
-      forecast = number_in(words(tab, ".forecast b"))
+      forecast = read_number(tab, ".forecast b")
       tab.pointer_down()
       tab.pointer_up()
-      expect number_in(words(tab, ".yours")) == forecast
+      expect read_number(tab, ".yours") == forecast
       tab.click("Start over")
       clicks += 1
     }
@@ -132,7 +129,7 @@ test "wherever the pointer brings up a forecast, a click makes that move" {
 test "in a route round, doors have their numbers just when they're close enough to knock at" {
   set_time_limit(120s)
   tab = open_round(each("Garden gates", "The long way round", "Four corners", "Postmaster general"))
-  while number_in(words(tab, ".controls b")) > 5 {
+  while read_number(tab, ".controls b") > 5 {
     expect tab.count(css(".door-number, .sign")) == 0
     tab.press("+")
   }
@@ -153,14 +150,14 @@ test "case 8: a finger that's held on a marker shows its forecast, and makes no 
   finger_on(tab, target)
   wait(1s)
   expect words(tab, ".forecast").starts_with(tab.name_of(target).replace("\u{a0}", " "))
-  expect is_inside(tab.bounding_box(css(".forecast")), tab.bounding_box(css(".desk")))
+  expect is_readable(tab, css(".forecast"))
   expect tab.bounding_box(css(".scores")) == scores
-  forecast = number_in(words(tab, ".forecast b"))
+  forecast = read_number(tab, ".forecast b")
 
   tab.finger_up()
   expect words(tab, ".yours") == "0" and tab.count(css(".forecast, .preview")) == 0
   tab.tap(target)
-  expect number_in(words(tab, ".yours")) == forecast
+  expect read_number(tab, ".yours") == forecast
 }
 
 test "wherever a tap would count, a touch becomes a hold at half a second" {
