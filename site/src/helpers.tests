@@ -111,6 +111,27 @@ pub fn expect_readable(tab: BrowserTab, selectors: [Str]) {
   for selector in selectors { expect is_readable(tab, css(selector)) }
 }
 
+pub const invitation = "Send this page's address to give a friend the same letters."
+
+pub fn stars_by_round(tab: BrowserTab) -> List<Int> {
+  List.filled_by(12, row => tab.count(css(".rounds li:nth-child({row + 1}) .earned")))
+}
+
+// Where the player is, their steps and their keys, as the desk has them in a round with keys.
+pub fn standing(tab: BrowserTab) -> (Int, Int, Int) {
+  (read_number(tab, ".doorstep .muted"), read_number(tab, ".yours"), read_number(tab, ".keys b"))
+}
+
+// Where a house of The long way round is on the map.
+fn place_of_house(house: Address) -> Text {
+  plot = city.plot_of(house)
+  "translate({65 + 50 * (plot.x - 16)}.0 {65 + 50 * plot.y}.0)"
+}
+
+pub fn carrier_is_at(tab: BrowserTab, house: Address) -> Bool {
+  (tab.attribute(css(".carrier"), "transform") else "").starts_with(place_of_house(house))
+}
+
 // A marker is picked out by its label or, in a deal that isn't known, by its number. They're
 // counted from 1, with the letters before the footpaths.
 pub fn marker(number: Int) -> Text { css(":nth-child({number} of .marker)") }
@@ -217,6 +238,14 @@ pub fn knock_at(tab: BrowserTab, house: Address) {
       [plot.x, plot.y].map(at => ((F64(at / cell % across) + 0.5) / F64(across) - 0.5) * shown)
     tap_at(tab, map.width / 2.0 + offsets[0], map.height / 2.0 + offsets[1])
   }
+}
+
+// Taps each marker in turn, and returns what "Your steps" read after each.
+pub fn steps_after(tab: BrowserTab, targets: [Text]) -> List<Int> {
+  targets.map(target => {
+    tap_on(tab, target)
+    read_number(tab, ".yours")
+  })
 }
 
 // Works out a route round's errand from what the page shows.

@@ -10,12 +10,12 @@ const long_way = Square { x: 16, y: 0, width: 16 }
 const four_corners = Square { x: 32_760, y: 32_760, width: 16 }
 
 // Opening the fence between 394 and 415 from the wrong side would give 42.
-test "case 1: a footpath is opened only from the side whose hint leads over it" {
+test "a footpath is opened only from the side whose hint leads over it" {
   expect planner.shortest(asking_errand()).steps() == 56
   expect planner.steps_by_street_alone(asking_errand()) == 136
 }
 
-test "case 6: three keys save four billion steps" {
+test "the fewest possible counts each footpath as one step, though it saves a billion" {
   errand = across_the_city.bag().errand(Keys { count: 3, square: four_corners })
   expect planner.shortest(errand).steps() == 77
   expect planner.steps_by_street_alone(errand) == 4_294_967_297

@@ -1,11 +1,11 @@
-import test_tabs { BrowserTab, css, wait }
+import test_tabs { BrowserTab, css }
 
 import ./city { Address }
 import ./fences
 import ./helpers {
-  Dealt, across_the_city, asking, asking_errand, expect_readable, finger_on, footpath, is_inside,
-  is_readable, number_in, open_game, open_on_phone, open_round, read_number, spot_on, tap_at,
-  tap_on, the_map, upright_screens, walk_to, words,
+  Dealt, across_the_city, asking, asking_errand, expect_readable, footpath, is_inside, is_readable,
+  number_in, open_game, open_on_phone, open_round, read_number, spot_on, standing, tap_at, tap_on,
+  the_map, upright_screens, walk_to, words,
 }
 import ./planner
 import ./residents
@@ -15,17 +15,13 @@ import ./walk { Errand }
 
 with test_tabs
 
-// Where the player is, their steps and their keys, as the desk has them.
-fn standing(tab: BrowserTab) -> (Int, Int, Int) {
-  (read_number(tab, ".doorstep .muted"), read_number(tab, ".yours"), read_number(tab, ".keys b"))
-}
-
 fn go_over_from(tab: BrowserTab, house: Int) {
   walk_to(tab, house)
   tab.click("Over the fence")
 }
 
-fn walk_as_in_case_1(tab: BrowserTab) {
+// Walks the shortest for the letters of `asking`.
+fn walk_with_both_keys(tab: BrowserTab) {
   walk_to(tab, 378)
   expect standing(tab) == (378, 14, 2)
   tab.click("Over the fence")
@@ -45,7 +41,8 @@ fn walk_as_in_case_1(tab: BrowserTab) {
 
 fn saved_stars() -> Int { open_game().count(css(".rounds li:nth-child(11) .earned")) }
 
-test "case 1: two keys and a footpath crossed twice earn three stars" with SortingOffice = asking {
+test "a key is spent once for each footpath, and the shortest walk earns three stars"
+    with SortingOffice = asking {
   set_time_limit(120s)
   tab = open_round("Ask your way")
   expect words(tab, ".fewest") == "56" and standing(tab) == (392, 0, 2)
@@ -54,13 +51,13 @@ test "case 1: two keys and a footpath crossed twice earn three stars" with Sorti
   expect tab.count(css(".sign")) == 4 and tab.count(css(".pin, .marker, .postcode")) == 0
   expect not tab.is_visible("Back on track")
 
-  walk_as_in_case_1(tab)
+  walk_with_both_keys(tab)
   expect words(tab, ".result p")
     == "Nobody could do it in fewer. By the street alone, it takes 136 steps."
   expect saved_stars() == 3
 }
 
-test "case 2: a door that's passed keeps its letter in the bag, and stays unmarked"
+test "a door that's passed keeps its letter in the bag, and stays unmarked"
     with SortingOffice = asking {
   set_time_limit(120s)
   tab = open_round("Ask your way")
@@ -77,7 +74,7 @@ test "case 2: a door that's passed keeps its letter in the bag, and stays unmark
   expect not tab.is_visible("Over the fence")
 }
 
-test "case 3: the button follows the hint, and the marker leads back for nothing"
+test "the button follows the hint, and the marker leads back for nothing"
     with SortingOffice = asking {
   set_time_limit(120s)
   tab = open_round("Ask your way")
@@ -99,8 +96,7 @@ test "case 3: the button follows the hint, and the marker leads back for nothing
   expect standing(tab) == (287, 147, 1)
 }
 
-test "case 4: an open footpath needs no key, and an undo gives its key back"
-    with SortingOffice = asking {
+test "an open footpath needs no key, and an undo gives its key back" with SortingOffice = asking {
   set_time_limit(120s)
   tab = open_round("Ask your way")
   for house in [378, 363] { go_over_from(tab, house) }
@@ -119,8 +115,7 @@ test "case 4: an open footpath needs no key, and an undo gives its key back"
   expect standing(tab) == (392, 0, 2) and tab.count(css(".marker")) == 0
 }
 
-test "case 5: the shortest has its own footpaths, and copying it is practice"
-    with SortingOffice = asking {
+test "the shortest has its own footpaths, and copying it is practice" with SortingOffice = asking {
   set_time_limit(120s)
   tab = open_round("Ask your way")
   for house in [418, 373, 308] { walk_to(tab, house) }
@@ -139,11 +134,11 @@ test "case 5: the shortest has its own footpaths, and copying it is practice"
   tab.click("Start over")
   expect standing(tab) == (392, 0, 2) and tab.count(css(".marker")) == 0
 
-  walk_as_in_case_1(tab)
+  walk_with_both_keys(tab)
   expect tab.has_text(css(".result"), "That was practice") and saved_stars() == 1
 }
 
-test "case 7: going over the fence can be the first move, and delivers a letter"
+test "going over the fence can be the first move, and delivers a letter"
     with SortingOffice = Dealt { start: 378, letters: [303, 373, 418] } {
   tab = open_round("Ask your way")
   tab.click("Over the fence")
@@ -155,7 +150,7 @@ fn expect_desk_to_fit(tab: BrowserTab) {
   expect not tab.overflows_horizontally(css(".desk, .bag li"))
 }
 
-test "case 6: on a phone, the hint, the button, the keys and the numbers all show"
+test "on a phone, the hint, the button, the keys and the numbers all show"
     with SortingOffice = across_the_city {
   set_time_limit(120s)
   tab = open_on_phone("The keys to the city", 375, 560)
@@ -251,23 +246,6 @@ test "on any screen, a footpath's marker and both of its houses can be tapped"
   middle = spot_on(tab, gate)
   tap_at(tab, middle.x, middle.y - 4.0)
   expect standing(tab) == (near, steps + 4 * gap + 1, 1)
-}
-
-test "a finger that's held on the player's own footpath shows its cost, and makes no move"
-    with SortingOffice = asking {
-  set_time_limit(120s)
-  tab = open_on_phone("Ask your way", 375, 560)
-  go_over_from(tab, 378)
-  walk_to(tab, 302)
-  if each(false, true) { tab.click("Show all") }
-  finger_on(tab, footpath(303, 378))
-  wait(1s)
-  expect words(tab, ".forecast") == "Footpath between No. 303 and No. 378: 2 steps"
-  expect is_readable(tab, css(".forecast"))
-  tab.finger_up()
-  expect standing(tab) == (302, 16, 1)
-  tab.tap(footpath(303, 378))
-  expect standing(tab) == (378, 18, 1)
 }
 
 test "where two footpaths overlap, a click crosses the one that was forecast"

@@ -1,8 +1,8 @@
 import test_tabs { BrowserTab, css, wait }
 
 import ./helpers {
-  finger_on, footpath, marker, open_game, pieces, read_number, spot_on, tap_at, tap_cell, the_map,
-  words,
+  finger_on, footpath, marker, open_game, open_round, pieces, read_number, spot_on, tap_at,
+  tap_cell, the_map, words,
 }
 
 with test_tabs
@@ -59,6 +59,14 @@ test "a touch that's canceled does nothing, and a pinch then zooms" {
   tab.finger_down(the_map(), 140.0, 140.0, finger: 2)
   tab.finger_move(the_map(), 240.0, 240.0, finger: 2)
   expect tab.texts(css(".sign .last"))[0] == "to 268,435,455"
+}
+
+test "away from any marker, a slow touch is still a tap" {
+  tab = open_round("First morning")
+  finger_on(tab, css(".door-number", text: "7"))
+  wait(1s)
+  tab.finger_up()
+  expect words(tab, ".doorstep .muted") == "No. 7"
 }
 
 test "the wheel zooms in, and back out" {
@@ -120,6 +128,13 @@ test "the houses and the quarters' colors are drawn where they belong" {
 }
 
 fn has_crosshair(tab: BrowserTab) -> Bool { tab.is_visible(css(".crosshair")) }
+
+test "a link shows no crosshair until the keyboard reaches the map" {
+  tab = open_game(address: "/?round=11&deal=482913")
+  expect not has_crosshair(tab)
+  for _ in 0..2 { tab.press("tab") }
+  expect tab.is_focused(the_map()) and has_crosshair(tab)
+}
 
 test "after a link or a reload, a first tap or click on a footpath brings up no crosshair" {
   set_time_limit(120s)

@@ -76,3 +76,40 @@ test "it can pay to walk away from the nearest letter, and to cross a footpath t
   expect shortest(errand).legs.map(leg => leg.to)[..3] == [58, 59, 5]
   expect shortest(errand).steps() == 20 and fewest_steps(errand) == 20
 }
+
+// A second plain model, which shares nothing with the first. It searches one door at a time, and
+// knows nothing of moves or legs.
+fn fewest_steps_door_by_door(errand: Errand) -> Int {
+  var frontier = Set.of([(errand.start, errand.letters)])
+  var seen = Set<(Address, List<Address>)>()
+  var steps = 0
+  loop {
+    var next = Set<(Address, List<Address>)>()
+    for (house, left) in frontier {
+      if left.is_empty() { return steps }
+      seen.add((house, left))
+      for other in one_step_from(house, errand) {
+        state = (other, left.filter(letter => letter != other))
+        if not seen.has(state) { next.add(state) }
+      }
+    }
+
+    frontier = next
+    steps += 1
+  }
+}
+
+fn one_step_from(house: Address, errand: Errand) -> List<Address> {
+  var houses = [house - 1, house + 1].filter_map(number => Address.of(number))
+  for path in errand.paths {
+    if path.low == house { houses.push(path.high) }
+    if path.high == house { houses.push(path.low) }
+  }
+
+  houses
+}
+
+test "no walk that goes door by door is shorter than the planner's" {
+  errand = errands.scattered(4, each(0, 7), each(0..40))
+  expect shortest(errand).steps() == fewest_steps_door_by_door(errand)
+}

@@ -1,7 +1,8 @@
 import test_tabs { BoundingBox, BrowserTab, css, role, wait }
 
 import ./helpers {
-  is_readable, open_game, read_number, tap_cell, tap_door, tap_on, the_map, upright_screens, words,
+  find, is_readable, open_game, read_number, tap_cell, tap_door, tap_on, the_map, upright_screens,
+  words,
 }
 
 with test_tabs
@@ -103,6 +104,12 @@ test "on any screen and every side, nothing covers the arrow, and it leaves the 
     tab.click(css(".door-mark path"))
     expect words(tab, ".doorstep .muted") == "No. {neighbor}"
   }
+}
+
+test "a knock between rounds is answered" {
+  tab = open_game()
+  find(tab, 1_234_567_890)
+  expect words(tab, ".doorstep .muted") == "No. 1,234,567,890"
 }
 
 test "a second knock at the same door is answered, after a look at the rounds" {

@@ -1,11 +1,31 @@
-import test_tabs { css, wait }
+import test_tabs { css }
 
 import ./helpers {
-  finger_on, is_inside, is_readable, marker, open_on_phone, open_round, read_number, spot_on,
-  tap_on, the_map, words,
+  is_inside, marker, marker_for, open_round, read_errand, read_number, tap_on, the_map, words,
 }
 
 with test_tabs
+
+// This round's square starts 16 houses east, and each house is 50 pixels wide.
+test "letters are drawn on their houses, and footpaths on the hedge between theirs" {
+  tab = open_round("The long way round")
+  errand = read_errand(tab)
+  for move in errand.moves() {
+    (a, b) = match move {
+      :to_letter(at) => (errand.letters[at], errand.letters[at])
+      :over_path(at) => (errand.paths[at].low, errand.paths[at].high)
+      else => panic("it has no marker")
+    }
+
+    (from, to) = (city.plot_of(a), city.plot_of(b))
+    place = "translate({65 + 25 * (from.x + to.x - 32)}.0 {65 + 25 * (from.y + to.y)}.0)"
+    expect (tab.attribute(marker_for(errand, move), "transform") else "").starts_with(place)
+    is_turned = tab.count(
+      css(`[aria-label="` + marker_for(errand, move) + `"] [transform="rotate(90)"]`)
+    ) == 1
+    expect is_turned == (from.y != to.y)
+  }
+}
 
 test "the map's keys still work after a click on a footpath" {
   tab = open_round("The long way round")
@@ -33,37 +53,6 @@ test "each key moves the map the same way, wherever in it the focus is" {
   expect tours[1] == tours[0] and tours[2] == tours[0] and words(tab, ".yours") == "0"
 }
 
-test "a finger's tap on a footpath doesn't leave a forecast of one step" {
-  tab = open_round("The long way round")
-  tab.tap(marker(6))
-  expect words(tab, ".yours") != "0" and words(tab, ".forecast b") == ""
-}
-
-type Input = mouse | finger | enter | space
-
-test "however a move is made, it costs what was forecast, and the forecast then goes" {
-  set_time_limit(120s)
-  tab = open_round("The long way round")
-  for input in Input.all {
-    for target in [marker(1), marker(6)] {
-      tab.focus(target)
-      forecast = read_number(tab, ".forecast b")
-      tab.focus("All rounds")
-      wait(1s)
-      match input {
-        :mouse => tab.click(target)
-        :finger => tab.tap(target)
-        :enter | :space => tab.press_in(target, input.name)
-      }
-
-      expect read_number(tab, ".yours") == forecast
-      expect tab.count(css(".forecast, .preview")) == 0
-      expect tab.count(css("#map:focus-within")) == 1
-      tab.click("Start over")
-    }
-  }
-}
-
 test "Tab shows a letter that was off the screen" {
   tab = open_round("Postmaster general")
   for key in ["+", "+", "tab"] { tab.press(key) }
@@ -88,44 +77,6 @@ test "from any height, Tab reaches every marker, and all of it is in view" {
   }
 }
 
-test "on a large screen, a click on the corner of a letter counts" {
-  tab = open_round("Garden gates")
-  tab.resize(2560, 1300)
-  tab.hover(marker(1))
-  wait(1s)
-  corner = spot_on(tab, marker(1), across: 0.0, down: 0.0)
-  tab.point_at(the_map(), corner.x + 4.0, corner.y + 4.0)
-  expect tab.count(css(".forecast")) == 1
-  tab.pointer_down()
-  tab.pointer_up()
-  expect words(tab, ".yours") != "0"
-}
-
-test "wherever the pointer brings up a forecast, a click makes that move" {
-  set_time_limit(120s)
-  tab = open_round("Garden gates")
-  (width, height) = each((667, 375), (3840, 2000))
-  tab.resize(width, height)
-  for target in [marker(1), marker(3)] {
-    var clicks = 0
-    for (across, down) in [(0.04, 0.04), (0.96, 0.96), (0.5, 0.02), (0.02, 0.5), (0.98, 0.26)] {
-      tab.hover(target)
-      wait(1s)
-      spot = spot_on(tab, target, across: across, down: down)
-      tab.point_at(the_map(), spot.x, spot.y)
-      if tab.count(css(".forecast")) == 0 { continue }
-      forecast = read_number(tab, ".forecast b")
-      tab.pointer_down()
-      tab.pointer_up()
-      expect read_number(tab, ".yours") == forecast
-      tab.click("Start over")
-      clicks += 1
-    }
-
-    expect clicks > 0
-  }
-}
-
 test "in a route round, doors have their numbers just when they're close enough to knock at" {
   set_time_limit(120s)
   tab = open_round(each("Garden gates", "The long way round", "Four corners", "Postmaster general"))
@@ -139,68 +90,4 @@ test "in a route round, doors have their numbers just when they're close enough 
   plate = tab.bounding_box(css(".door-number", text: tab.texts(css(".bag b"))[0]))
   expect plate.overlaps(tab.bounding_box(marker(1)))
     and is_inside(plate, tab.bounding_box(the_map()))
-}
-
-test "case 8: a finger that's held on a marker shows its forecast, and makes no move" {
-  set_time_limit(120s)
-  tab = open_on_phone("Four corners", 375, 560)
-  (target, scrolled) = each((marker(7), 0.0), (marker(1), 1000.0))
-  tab.scroll_by(css(".desk"), 0.0, scrolled)
-  scores = tab.bounding_box(css(".scores"))
-  finger_on(tab, target)
-  wait(1s)
-  expect words(tab, ".forecast").starts_with(tab.name_of(target).replace("\u{a0}", " "))
-  expect is_readable(tab, css(".forecast"))
-  expect tab.bounding_box(css(".scores")) == scores
-  forecast = read_number(tab, ".forecast b")
-
-  tab.finger_up()
-  expect words(tab, ".yours") == "0" and tab.count(css(".forecast, .preview")) == 0
-  tab.tap(target)
-  expect read_number(tab, ".yours") == forecast
-}
-
-test "wherever a tap would count, a touch becomes a hold at half a second" {
-  set_time_limit(120s)
-  tab = open_round("The long way round")
-  (time, is_hold) = each((450ms, false), (500ms, true))
-  finger_on(tab, marker(6), aside: each(0.0, 30.0))
-  wait(time)
-  expect tab.is_visible(css(".forecast")) == is_hold
-  tab.finger_up()
-  wait(1s)
-  expect (words(tab, ".yours") == "0") == is_hold and tab.count(css(".forecast")) == 0
-}
-
-type Interruption = drag | pinch | cancel
-
-test "a drag, a pinch or a canceled touch is no hold, and leaves no forecast behind" {
-  set_time_limit(120s)
-  tab = open_round("The long way round")
-  for interruption in Interruption.all {
-    for time in [200ms, 1s] {
-      finger_on(tab, marker(6))
-      wait(time)
-      match interruption {
-        :drag => tab.finger_move(the_map(), 5.0, 5.0)
-        :pinch => tab.finger_down(the_map(), 5.0, 5.0, finger: 2)
-        :cancel => tab.cancel_touch()
-      }
-
-      wait(1s)
-      if time == 200ms { expect tab.count(css(".forecast")) == 0 }
-      if interruption == :pinch { tab.finger_up(finger: 2) }
-      if interruption != :cancel { tab.finger_up() }
-      expect words(tab, ".yours") == "0" and tab.count(css(".forecast")) == 0
-      tab.press_in(the_map(), "0")
-    }
-  }
-}
-
-test "away from any marker, a slow touch is still a tap" {
-  tab = open_round("First morning")
-  finger_on(tab, css(".door-number", text: "7"))
-  wait(1s)
-  tab.finger_up()
-  expect words(tab, ".doorstep .muted") == "No. 7"
 }

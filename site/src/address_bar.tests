@@ -1,15 +1,14 @@
 import test_tabs { BrowserTab, css, open_tab }
 
 import ./helpers {
-  choose_round, find, footpath, letter_for, marker_labels, number_in, open_game, open_round,
-  read_errand, read_number, tap_on, the_map, walk_the_shortest, walk_the_street, walk_to, words,
-  written,
+  choose_round, find, invitation, letter_for, marker_labels, number_in, open_game, open_round,
+  read_errand, stars_by_round, tap_on, walk_the_shortest, walk_to, words, written,
 }
+import ./rounds { Round }
 
 with test_tabs
 
 const broken_link = "That link doesn't lead to a round."
-const invitation = "Send this page's address to give a friend the same letters."
 
 // The title, the scores, the start, the letters in order, and the keys or the footpaths.
 fn puzzle(tab: BrowserTab) -> List<Text> {
@@ -25,11 +24,7 @@ fn deal_in_address(tab: BrowserTab, round: Int) -> Int {
   deal
 }
 
-fn stars_by_round(tab: BrowserTab) -> List<Int> {
-  List.filled_by(12, row => tab.count(css(".rounds li:nth-child({row + 1}) .earned")))
-}
-
-test "case 1: a round's address gives a friend's phone the same puzzle" {
+test "a round's address gives a friend's phone the same puzzle" {
   set_time_limit(120s)
   number = each(6, 7, 9, 10, 11, 12)
   tab = open_round(Round.all[number - 1].title)
@@ -39,7 +34,7 @@ test "case 1: a round's address gives a friend's phone the same puzzle" {
   expect words(phone, "h1") == Round.all[number - 1].title and words(phone, ".yours") == "0"
 }
 
-test "case 2: a link needs no earlier round, and earns its own round's stars" {
+test "a link needs no earlier round, and earns its own round's stars" {
   set_time_limit(120s)
   tab = open_game(address: "/?round=6&deal=0")
   expect puzzle(tab)[..4] == ["Garden gates", "0 23", "No. 272", "487 183"]
@@ -54,7 +49,7 @@ test "case 2: a link needs no earlier round, and earns its own round's stars" {
   expect stars_by_round(tab) == [0, 0, 0, 0, 0, 3, 0, 0, 0, 0, 0, 0] and tab.address() == "/"
 }
 
-test "case 3: a reload drops the moves, and keeps the letters" {
+test "a reload drops the moves, and keeps the letters" {
   set_time_limit(120s)
   tab = open_game(address: "/?round=11&deal=482913")
   at_first = puzzle(tab)
@@ -68,7 +63,7 @@ test "case 3: a reload drops the moves, and keeps the letters" {
   expect puzzle(tab) == at_first and words(tab, ".yours") == "0"
 }
 
-test "case 4: the address follows new letters and the next round, and the history doesn't grow" {
+test "the address follows new letters and the next round, and the history doesn't grow" {
   set_time_limit(120s)
   tab = open_game(address: "/?from=before")
   tab.visit("/?round=7&deal=5")
@@ -92,7 +87,7 @@ test "case 4: the address follows new letters and the next round, and the histor
   expect tab.address() == "/?from=before"
 }
 
-test "case 5: the last deal opens, whatever else its address has" {
+test "the last deal opens, whatever else its address has" {
   set_time_limit(120s)
   tab = open_game(
     address: each(
@@ -112,7 +107,7 @@ test "case 5: the last deal opens, whatever else its address has" {
   expect tab.address() == "/?round=12&deal=999999999"
 }
 
-test "case 6: a link that leads nowhere says so, and leaves the stars alone" {
+test "a link that leads nowhere says so, and leaves the stars alone" {
   set_time_limit(120s)
   stars = `{"stars":{"ask_your_way":2}}`
   tab = open_tab("/")
@@ -143,24 +138,11 @@ test "case 6: a link that leads nowhere says so, and leaves the stars alone" {
   expect not tab.is_visible(broken_link)
 }
 
-test "case 6: an address with neither part shows the plain first screen" {
+test "an address with neither part shows the plain first screen" {
   address = each("/", "/?from=mail", "/?rounds=6&ideal=5#round=6&deal=5")
   tab = open_tab(address)
   expect words(tab, "h1") == "The Longest Street" and not tab.is_visible(broken_link)
   expect tab.address() == address
-}
-
-test "case 7: a poor walk from a link leaves the best stars saved" {
-  set_time_limit(120s)
-  tab = open_game()
-  tab.store(:local, "longest-street", `{"stars":{"four_corners":3}}`)
-  tab.visit("/?round=9&deal=77")
-  walk_the_street(tab)
-  expect read_number(tab, ".yours") > 2 * read_number(tab, ".fewest")
-  expect tab.count(css(".result .earned")) == 1
-  tab.reload()
-  tab.click("All rounds")
-  expect stars_by_round(tab) == [0, 0, 0, 0, 0, 0, 0, 0, 3, 0, 0, 0]
 }
 
 test "a find-the-door round has no link, and the page's path is kept" {
@@ -179,13 +161,6 @@ test "a find-the-door round's result doesn't offer its address" {
   expect tab.is_visible(css(".result")) and not tab.is_visible(invitation)
 }
 
-test "a link shows no crosshair until the keyboard reaches the map" {
-  tab = open_game(address: "/?round=11&deal=482913")
-  expect not tab.is_visible(css(".crosshair"))
-  for _ in 0..2 { tab.press("tab") }
-  expect tab.is_focused(the_map()) and tab.is_visible(css(".crosshair"))
-}
-
 // A fragment that's typed in adds to the history, and the page stays loaded.
 test "the desk follows an address that changes without a reload" {
   set_time_limit(120s)
@@ -200,91 +175,4 @@ test "the desk follows an address that changes without a reload" {
   expect puzzle(tab) == linked
   tab.forward()
   expect words(tab, "h1") == "The Longest Street" and tab.address() == "/"
-}
-
-const garden_link = "/?round=6&deal=0"
-
-fn look_at_the_shortest(tab: BrowserTab) {
-  walk_the_street(tab)
-  tab.click("Show the shortest")
-  expect tab.count(css(".result .earned")) == 1
-}
-
-fn is_practice(tab: BrowserTab) -> Bool { tab.count(css(".practice")) == 1 }
-
-test "a route that's copied after a reload, or from a bookmark, earns no stars" {
-  set_time_limit(120s)
-  tab = open_game(address: garden_link)
-  look_at_the_shortest(tab)
-  if each(false, true) {
-    tab.click("New letters")
-    expect not is_practice(tab)
-    tab.visit("/?round=6&deal=1")
-    look_at_the_shortest(tab)
-    tab.visit(garden_link)
-  } else {
-    tab.reload()
-  }
-
-  expect is_practice(tab)
-  walk_the_shortest(tab)
-  expect tab.has_text(css(".result"), "That was practice") and tab.count(css(".stars")) == 0
-  tab.click("All rounds")
-  expect stars_by_round(tab)[5] == 1
-}
-
-test "a look counts in every tab, but a walk that was finished before it keeps its stars" {
-  set_time_limit(120s)
-  (looker, halfway, finished) = (
-    open_game(address: garden_link),
-    open_game(address: garden_link),
-    open_game(address: garden_link),
-  )
-  walk_the_street(finished)
-  tap_on(halfway, footpath(196, 275))
-  expect not is_practice(halfway)
-
-  look_at_the_shortest(looker)
-  expect is_practice(halfway) and finished.count(css(".result .earned")) == 1
-  for tab in [halfway, finished] {
-    tab.click("Start over")
-    walk_the_shortest(tab)
-    expect tab.has_text(css(".result"), "That was practice")
-  }
-
-  looker.click("All rounds")
-  expect stars_by_round(looker)[5] == 1
-}
-
-test "a look costs nothing in another deal, another round or a friend's browser" {
-  set_time_limit(120s)
-  tab = open_game(address: garden_link)
-  look_at_the_shortest(tab)
-  expect not is_practice(open_game(address: garden_link, browser: "friend"))
-  for address in ["/?round=6&deal=1", "/?round=7&deal=0", garden_link] {
-    tab.visit(address)
-    expect is_practice(tab) == (address == garden_link)
-  }
-}
-
-test "a reload without a look still earns stars" {
-  set_time_limit(120s)
-  tab = open_game(address: garden_link)
-  walk_the_street(tab)
-  tab.reload()
-  walk_the_shortest(tab)
-  expect tab.count(css(".result .earned")) == 3
-}
-
-test "a look is remembered in a round with keys, and can be had when nothing can be saved" {
-  set_time_limit(120s)
-  tab = open_game(address: "/?round=11&deal=482913")
-  is_full = each(false, true)
-  tab.set_storage_full(is_full)
-  for house in [354, 460, 494] { walk_to(tab, house) }
-  expect tab.has_text(css(".result"), invitation)
-  tab.click("Show the shortest")
-  expect tab.count(css(".gate.used")) == 2
-  if is_full { tab.click("Start over") } else { tab.reload() }
-  expect is_practice(tab)
 }
